@@ -1,0 +1,21 @@
+# Notes
+
+## Open questions about the spec
+- **Can a tie pull upward?** The spec says "any vertical load from ties". A negative load is
+  refused, since taking it off a leg would understate that leg whenever the pull isn't there.
+- **Must proportions add up to a set figure?** They're taken as a ratio, so `1:3` and `25:75` mean
+  the same, and the standards that are named always carry the whole load. A corner that's left out
+  isn't noticed, and no part of a load can be given to the building.
+- **Is a leg's limit the same all the way up?** The spec gives a leg one allowable load, so it's
+  compared with the total at the foot, and levels only order the report.
+- **Should the geometry be checked?** The spec gives no positions, so a bay stands on whichever
+  standards it names, however many they are. Nothing checks that they're neighbors.
+
+## Rules that must always hold
+1. No leg is ever understated: each share is rounded up to a whole newton, and no further.
+2. A leg's total is all of its shares, from every bay, deck and tie that bears on it, and no others.
+3. No weight goes missing: together the legs carry at least all that was put on the scaffold.
+4. A leg passes only if its rounded total is within its limit, and the scaffold only if every leg does.
+5. A load with no standard under it, or a missing limit, stops the check, with no totals printed.
+6. A line that can't be understood stops the check. It's never skipped or guessed at.
+7. The report shows where every newton of a total came from.
