@@ -1,0 +1,13 @@
+// What a layout file says. Whether it's complete enough to check is decided in takedown.stet.
+import ./shares { Force, Parts }
+
+// Both a Standard and a Load keep the number of the line that gave them, for messages.
+pub data Standard { line: Int, limit: Force? }
+
+pub type Source = bay(name: Text)
+
+// A weight, and each standard's parts of it, by the standard's name.
+pub data Load { line: Int, source: Source, weight: Force, proportions: Map<Text, Parts> }
+
+// The standards, by name, and the loads are both in the order of the file.
+pub data Layout { standards: Map<Text, Standard>, loads: List<Load> }

@@ -1,0 +1,170 @@
+// The load takedown: shares each load among its standards, and adds up what each leg carries.
+import ./layout { Layout, Load, Source }
+import ./shares { Force, Parts, rounded_share, share_of }
+
+// What one leg takes of one load: `parts` out of `whole` of its weight, which is `newtons`.
+pub data Share { line: Int, source: Source, weight: Force, parts: Parts, whole: i128, newtons: Int }
+
+pub type Leg {
+  pub readonly limit: Force,
+  pub readonly shares: List<Share>,
+  pub readonly total: i128,
+}
+  // The shares account for every newton of the total.
+  claim @total == @shares.sum(share => share.newtons)
+
+// Why a layout can't be checked.
+pub type Gap =
+  | no_standards
+  | missing_limit(line: Int, standard: Text)
+  | unsupported_load(line: Int)
+  | unknown_standard(line: Int, standard: Text)
+
+// Whether a load has some standard to take it, and names none that isn't in the layout.
+spec fn is_supported(load: Load, layout: Layout) -> Bool {
+  load.proportions.values().sum() > 0
+    and every name, _ in load.proportions { layout.standards.has(name) }
+}
+
+spec fn is_complete(layout: Layout) -> Bool {
+  layout.standards.size > 0
+    and (every _, standard in layout.standards { standard.limit is not none })
+    and (every load in layout.loads { is_supported(load, layout) })
+}
+
+// The newtons that a load puts on the named standard.
+spec fn share_on(load: Load, name: Str) -> Int {
+  parts = load.proportions.get(name) else return 0
+  rounded_share(load.weight, parts, load.proportions.values().sum())
+}
+
+// The newtons on all of the legs together.
+spec fn carried(legs: Map<Text, Leg>) -> Int { legs.values().sum(leg => leg.total) }
+
+// Returns each standard's leg, by name and in the layout's order.
+pub fn take_down(layout: Layout) -> Map<Text, Leg> {
+  claim succeeds == is_complete(layout)
+
+  // Each standard has a leg, with that standard's limit.
+  claim if succeeds {
+    every name: Text { result.has(name) == layout.standards.has(name) }
+  }
+
+  claim if succeeds {
+    every name, leg in result { layout.standards[name].limit == leg.limit }
+  }
+
+  // A leg's total is its share of every load.
+  claim if succeeds {
+    every name, leg in result { leg.total == layout.loads.sum(load => share_on(load, name)) }
+  }
+
+  // No weight goes missing.
+  claim if succeeds {
+    carried(result) * 1000 >= layout.loads.sum(load => load.weight.units)
+  }
+
+  var legs = unloaded_legs(layout)
+  for at, load in layout.loads {
+    invariant every name: Text { legs.has(name) == layout.standards.has(name) }
+    invariant every name, leg in legs { layout.standards[name].limit == leg.limit }
+    invariant every done in layout.loads[..at] { is_supported(done, layout) }
+    invariant every name, leg in legs {
+      leg.total == layout.loads[..at].sum(done => share_on(done, name))
+    }
+
+    invariant carried(legs) * 1000 >= layout.loads[..at].sum(done => done.weight.units)
+
+    share_out(load, edit legs)
+  }
+
+  legs
+}
+
+fn unloaded_legs(layout: Layout) -> Map<Text, Leg> {
+  claim succeeds
+    == (layout.standards.size > 0
+      and every _, standard in layout.standards { standard.limit is not none })
+  claim if succeeds {
+    every name: Text { result.has(name) == layout.standards.has(name) }
+  }
+
+  claim if succeeds {
+    every name, leg in result { layout.standards[name].limit == leg.limit and leg.total == 0 }
+  }
+
+  if layout.standards.is_empty() { fail Gap.no_standards }
+
+  var legs = Map<Text, Leg>()
+  for name, standard in layout.standards {
+    limit = standard.limit else fail Gap.missing_limit(standard.line, name)
+    legs[name] = Leg { limit, shares: [], total: 0 }
+  }
+
+  legs
+}
+
+fn share_out(load: Load, edit legs: Map<Text, Leg>) {
+  claim succeeds
+    == (load.proportions.values().sum() > 0
+      and every name, _ in load.proportions { (old legs).has(name) })
+  claim every name: Text { legs.has(name) == (old legs).has(name) }
+  claim every name, leg in legs { leg.limit == (old legs)[name].limit }
+  claim if succeeds {
+    every name, leg in legs { leg.total == (old legs)[name].total + share_on(load, name) }
+  }
+
+  claim if succeeds {
+    (carried(legs) - carried(old legs)) * 1000 >= load.weight.units
+  }
+
+  whole = sum_of_parts(load.proportions)
+  if whole == 0 { fail Gap.unsupported_load(load.line) }
+
+  spec var parts_done = 0
+  spec var newtons_done = 0
+  for name, parts in load.proportions {
+    invariant every other: Text { legs.has(other) == (old legs).has(other) }
+    invariant every other, leg in legs {
+      leg.total
+        == (old legs)[other].total + if _rest.has(other) { 0 } else { share_on(load, other) }
+    }
+
+    invariant parts_done + _rest.entry_list().sum(entry => entry.value) == whole
+    invariant carried(legs) == carried(old legs) + newtons_done
+    invariant newtons_done * 1000 * whole >= load.weight.units * parts_done
+
+    edit leg = legs.get(name) else fail Gap.unknown_standard(load.line, name)
+    newtons = share_of(load.weight, parts, whole)
+    spec parts_done += parts
+    spec newtons_done += newtons
+    leg.add(Share {
+      line: load.line,
+      source: load.source,
+      weight: load.weight,
+      parts,
+      whole,
+      newtons,
+    })
+  }
+}
+
+fn sum_of_parts(proportions: Map<Text, Parts>) -> i128 {
+  claim result == proportions.values().sum()
+
+  var whole: i128 = 0
+  for _, parts in proportions { whole += parts }
+  whole
+}
+
+fn Leg.add(edit self, take share: Share) {
+  @total += share.newtons
+  @shares.push(share)
+}
+
+pub fn Leg.passes(self) -> Bool {
+  claim result == (@total * 1000 <= @limit.units)
+
+  // A total is whole, so the fraction of a limit can't make room for it.
+  @total <= @limit.to_int(:floor)
+}
