@@ -1,7 +1,10 @@
 // Divides one load among the standards under it.
 
-// A downward force in newtons, exact to a thousandth.
-pub type Force = Decimal(3) where it >= 0
+// This is exact to a thousandth, so its units are millinewtons.
+pub type Newtons = Decimal(3)
+
+// A weight or a limit, which always acts downward.
+pub type Force = Newtons where it >= 0
 
 pub const millinewtons_per_newton = 1000
 

@@ -1,0 +1,108 @@
+// Reads a layout file, in which each line gives one standard or one load.
+import ./layout { Layout, Load, Standard }
+import ./shares { Force, Newtons, Parts }
+
+pub table Keyword | example: Str {
+  standard        | "standard A1 limit 12kN"
+  bay             | "bay west weight 1.8kN on A1:1 A2:1 B1:1 B2:1"
+}
+
+pub type Mistake =
+  | control_character
+  | unknown_keyword(Text)
+  | malformed(Keyword)
+  | bad_force(Text)
+  | negative_force(Text)
+  | bad_proportion(Text)
+  | colon_in_name(Text)
+  | repeated_name(Keyword, Text)
+
+pub data BadLine { line: Int, mistake: Mistake }
+
+// This has six places so that its units are millinewtons too.
+type Kilonewtons = Decimal(6)
+
+// What the lines so far have said.
+type Draft { standards: Map<Text, Standard> = Map(), bays: Map<Text, Load> = Map() }
+
+pub fn parse(text: Str) -> Layout {
+  var draft = Draft {}
+  for at, content in text.lines() {
+    line = at + 1
+    draft.read_line(line, content) catch mistake { fail BadLine { line, mistake } }
+  }
+
+  Layout { standards: draft.standards, loads: draft.bays.values() }
+}
+
+fn Draft.read_line(edit self, line: Int, content: Str) {
+  // This covers comments too. An editor may show a lone CR as a new line, and a load on that line
+  // would be lost in the comment.
+  for char in content.chars {
+    if char != '\t' and char.is_unsafe_to_print() { fail Mistake.control_character }
+  }
+
+  (statement, _comment) = content.cut('#')
+  words = statement.words().list()
+  first = words.first() else return
+  keyword = Keyword.from_name(first) else fail Mistake.unknown_keyword(first)
+  match keyword {
+    :standard => @read_standard(line, words[1..])
+    :bay => @read_bay(line, words[1..])
+  }
+}
+
+fn Draft.read_standard(edit self, line: Int, words: [Str]) {
+  limit: Force? = match words {
+    [_] | [_, "limit"] => none
+    [_, "limit", force] => parse_force(force)
+    else => fail Mistake.malformed(:standard)
+  }
+
+  name = words[0]
+  if name.has(':') { fail Mistake.colon_in_name(name) }
+  if @standards.has(name) { fail Mistake.repeated_name(:standard, name) }
+  @standards[name] = Standard { line, limit }
+}
+
+fn Draft.read_bay(edit self, line: Int, words: [Str]) {
+  [name, "weight", force, ..] = words else fail Mistake.malformed(:bay)
+  if @bays.has(name) { fail Mistake.repeated_name(:bay, name) }
+  weight = parse_force(force)
+  proportions = parse_proportions(:bay, words[3..])
+  @bays[name] = Load { line, source: :bay(name), weight, proportions }
+}
+
+// Reads 1800N or 1.8kN. There's no default unit, since a wrong guess is out by a thousand times.
+fn parse_force(word: Str) -> Force {
+  newtons = parse_newtons(word) else fail Mistake.bad_force(word)
+  Force.of(newtons) else fail Mistake.negative_force(word)
+}
+
+fn parse_newtons(word: Str) -> Newtons? {
+  if word.strip_suffix("kN") is some(number) {
+    kilonewtons = try Kilonewtons.read(number)
+    return Newtons.units(kilonewtons.units)
+  }
+
+  Newtons.read(try word.strip_suffix("N"))
+}
+
+// Reads the end of a load's line, which is either nothing or like `on A1:1 A2:3`.
+fn parse_proportions(keyword: Keyword, words: [Str]) -> Map<Text, Parts> {
+  var proportions = Map<Text, Parts>()
+  if words.is_empty() { return proportions }
+  if words[0] != "on" { fail Mistake.malformed(keyword) }
+
+  for word in words[1..] {
+    (name, some(digits)) = word.cut(':') else fail Mistake.bad_proportion(word)
+    parts = digits.parse_digits(10) else fail Mistake.bad_proportion(word)
+    if name.is_empty() { fail Mistake.bad_proportion(word) }
+
+    // A standard that's named twice is likely a slip for its neighbor, which would get nothing.
+    if proportions.has(name) { fail Mistake.repeated_name(:standard, name) }
+    proportions[name] = parts
+  }
+
+  proportions
+}

@@ -1,0 +1,81 @@
+// The mistake that stops the last line of a text from being read.
+fn mistake_in(text: Str) -> Mistake? {
+  _ = parse(text) catch e {
+    expect e.line == text.lines().size
+    return e.mistake
+  }
+
+  none
+}
+
+test "reads standards and bays" {
+  layout = parse("standard A limit 12kN\nstandard B\nbay west weight 900N on A:1 B:3\n")
+  expect layout.standards.keys() == ["A", "B"]
+  expect layout.standards["A"] == Standard { line: 1, limit: 12_000 }
+  expect layout.standards["B"] == Standard { line: 2, limit: none }
+
+  proportions: Map<Text, Parts> = Map.of_pairs([("A", 1), ("B", 3)])
+  expect layout.loads == [Load { line: 3, source: :bay("west"), weight: 900, proportions }]
+}
+
+test "comments, blank lines, tabs, CR LF and a byte-order mark are allowed" {
+  layout = parse("\u{feff}# north face\r\n\r\n\tstandard  A\tlimit 1N# tube\r\n")
+  expect layout.standards["A"] == Standard { line: 3, limit: 1 }
+}
+
+test "a force is read exactly, in either unit" (millinewtons: Int) {
+  force = Force.of(Newtons.units(millinewtons)) else return
+  expect parse_force("{millinewtons / 1000}.{(millinewtons % 1000).zero_pad(3)}N") == force
+  expect parse_force("{millinewtons / 1_000_000}.{(millinewtons % 1_000_000).zero_pad(6)}kN")
+    == force
+}
+
+test "a force is refused if it would have to be guessed at or rounded" {
+  word = each(
+    "12",
+    "N",
+    "kN",
+    "12kg",
+    "12kn",
+    "12mN",
+    "1,500N",
+    "0.0001N",
+    "1e-7kN",
+    "1e16N",
+    "NaN",
+    "infN",
+  )
+  expect mistake_in("bay west weight {word} on A:1") == :bad_force(word)
+  expect mistake_in("standard A limit {word}") == :bad_force(word)
+}
+
+test "a negative force is refused" {
+  expect mistake_in("bay west weight -0.001N on A:1") == :negative_force("-0.001N")
+  expect mistake_in("standard A limit -1kN") == :negative_force("-1kN")
+}
+
+test "a proportion is a name and a whole number" {
+  word = each("A", "A:", ":1", "A:-1", "A:0.5", "A:1:2", "A:1,B:1", "A:9223372036854775808")
+  expect mistake_in("bay west weight 1N on {word}") == :bad_proportion(word)
+  expect mistake_in("standard A:1 limit 1N") == :colon_in_name("A:1")
+}
+
+test "a name can't be given twice" {
+  expect mistake_in("standard A limit 1N\nstandard A limit 9N") == :repeated_name(:standard, "A")
+  expect mistake_in("bay west weight 1N\nbay west weight 2N") == :repeated_name(:bay, "west")
+  expect mistake_in("bay west weight 1N on A:1 A:1") == :repeated_name(:standard, "A")
+}
+
+test "a line in another form isn't skipped" {
+  expect mistake_in("bays west weight 1N on A:1") == :unknown_keyword("bays")
+  expect mistake_in(each("standard", "standard A 1N", "standard A limit 1 kN"))
+    == :malformed(:standard)
+  expect mistake_in(each("bay", "bay west on A:1", "bay west weight 1N A:1")) == :malformed(:bay)
+}
+
+test "a load can't be hidden in a comment by an unusual line break" {
+  line_break = each("\r", "\u{b}", "\u{c}", "\u{85}", "\u{2028}")
+  expect mistake_in("# note{line_break}bay west weight 1N on A:1") == :control_character
+}
+
+test "each keyword's example can be read" { expect mistake_in(each(Keyword.all).example) is none }
