@@ -165,6 +165,19 @@ fn Leg.add(edit self, take share: Share) {
 pub fn Leg.passes(self) -> Bool {
   claim result == (@total * 1000 <= @limit.units)
 
-  // A total is whole, so the fraction of a limit can't make room for it.
-  @total <= @limit.to_int(:floor)
+  @excess() <= 0
+}
+
+// Returns how far the total is above the limit, rounded up to a whole newton.
+pub fn Leg.excess(self) -> i128 { @total - @limit.to_int(:floor) }
+
+// Returns the names of the legs that don't pass. The scaffold passes only if there are none.
+pub fn overloaded(legs: Map<Text, Leg>) -> List<Text> {
+  claim every name: Text {
+    result.has(name) == (legs.get(name) is some(leg) and not leg.passes())
+  }
+
+  claim result.is_empty() == every _, leg in legs { leg.total * 1000 <= leg.limit.units }
+
+  legs.keys().filter(name => not legs[name].passes())
 }

@@ -1,0 +1,58 @@
+// Writes out where each leg's load came from, then the totals, and last the verdict.
+import unicode
+import ./layout { Source }
+import ./shares { Force }
+import ./takedown { Leg, overloaded }
+
+pub fn render(legs: Map<Text, Leg>) -> Text {
+  var report = ""
+  for name, leg in legs { report.add("Standard {name}\n{breakdown(leg)}\n") }
+  report.add("{summary(legs)}\n{verdict(legs)}\n")
+  report
+}
+
+fn breakdown(leg: Leg) -> Text {
+  if leg.shares.is_empty() { return "Nothing bears on it.\n" }
+
+  var rows: List<List<Text>> = [
+    ["From", "Line", "Load (N)", "Part", "Share (N)", "Running total (N)"],
+  ]
+  var running_total: i128 = 0
+  for share in leg.shares {
+    running_total += share.newtons
+    rows.push([
+      describe(share.source),
+      "{share.line}",
+      in_newtons(share.weight),
+      "{share.parts}/{share.whole}",
+      "{share.newtons}",
+      "{running_total}",
+    ])
+  }
+
+  unicode.format_table(rows, [:left, :right, :right, :right, :right, :right])
+}
+
+fn describe(source: Source) -> Text {
+  match source {
+    :bay(name) => "bay {name}, own weight"
+  }
+}
+
+fn summary(legs: Map<Text, Leg>) -> Text {
+  var rows: List<List<Text>> = [["Standard", "Total (N)", "Limit (N)", "Result"]]
+  for name, leg in legs {
+    outcome: Text = if leg.passes() { "passes" } else { "OVERLOADED by {leg.excess()} N" }
+    rows.push([name, "{leg.total}", in_newtons(leg.limit), outcome])
+  }
+
+  unicode.format_table(rows, [:left, :right, :right, :left])
+}
+
+fn verdict(legs: Map<Text, Leg>) -> Text {
+  names = overloaded(legs)
+  if names.is_empty() { return "PASS: every leg is within its limit." }
+  "FAIL: {names.size.with_noun("leg is", "legs are")} overloaded: {names.join(", ")}"
+}
+
+fn in_newtons(force: Force) -> Text { force.text().without_trailing_zeros() }
