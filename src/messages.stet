@@ -1,0 +1,32 @@
+// Says why a check was stopped, and what to write instead.
+import ./parser { BadLine, Keyword, Mistake }
+import ./takedown { Gap }
+
+pub fn for_bad_line(bad: BadLine) -> Text { "line {bad.line}: {for_mistake(bad.mistake)}" }
+
+fn for_mistake(mistake: Mistake) -> Text {
+  match mistake {
+    :control_character => "there's a control character in this line"
+    :unknown_keyword(word) => {
+      keywords = Keyword.all.map(keyword => keyword.name).join(", ")
+      "'{word}' can't begin a line; use one of: {keywords}"
+    }
+    :malformed(keyword) => "expected a line like: {keyword.example}"
+    :bad_force(word) =>
+      "'{word}' isn't a force like 1800N or 1.8kN, in steps of 0.001N and at most 9e15N"
+    :negative_force(word) => "'{word}' is negative, and a load or a limit can't be"
+    :bad_proportion(word) => "'{word}' isn't a standard and its whole number of parts, like A1:3"
+    :colon_in_name(name) => "'{name}' has a colon, and a standard's name can't"
+    :repeated_name(keyword, name) => "{keyword.name} {name} is given twice"
+  }
+}
+
+pub fn for_gap(gap: Gap) -> Text {
+  match gap {
+    :no_standards => "the layout has no standards"
+    :missing_limit(line, name) => "line {line}: standard {name} has no limit"
+    :unsupported_load(line) => "line {line}: this load has no standard under it"
+    :unknown_standard(line, name) =>
+      "line {line}: this load is on standard {name}, which isn't in the layout"
+  }
+}
