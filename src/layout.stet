@@ -4,7 +4,8 @@ import ./shares { Force, Parts }
 // Both a Standard and a Load keep the number of the line that gave them, for messages.
 pub data Standard { line: Int, limit: Force? }
 
-pub type Source = bay(name: Text)
+// Levels count upward.
+pub type Source = bay(name: Text) | deck(bay: Text, level: Int) | tie(level: Int)
 
 // A weight, and each standard's parts of it, by the standard's name.
 pub data Load { line: Int, source: Source, weight: Force, proportions: Map<Text, Parts> }

@@ -46,7 +46,8 @@ test "a gap in the layout stops the check" with scenarios {
 test "a line that can't be read stops the check" with scenarios {
   with_tool(() => {
     expect check("\u{1b}[2J") == stopped("line 1: there's a control character in this line")
-    expect check("leg A") == stopped("line 1: 'leg' can't begin a line; use one of: standard, bay")
+    expect check("leg A")
+      == stopped("line 1: 'leg' can't begin a line; use one of: standard, bay, deck, tie")
     expect check("standard A 1N") == stopped("line 1: expected a line like: standard A1 limit 12kN")
     expect check("standard A limit 12") == stopped(
       "line 1: '12' isn't a force like 1800N or 1.8kN, in steps of 0.001N and at most 9e15N"
@@ -57,7 +58,22 @@ test "a line that can't be read stops the check" with scenarios {
       == stopped("line 1: 'A:1' has a colon, and a standard's name can't")
     expect check("bay 1 weight 1N on A")
       == stopped("line 1: 'A' isn't a standard and its whole number of parts, like A1:3")
+    expect check("tie level top load 1N")
+      == stopped("line 1: 'top' isn't a level, which is a whole number")
     expect check("{one_leg}{one_leg}") == stopped("line 3: standard A is given twice")
+  })
+}
+
+test "a deck or a tie with no standard under it stops the check" with scenarios {
+  with_tool(() => {
+    unsupported = stopped("line 3: this load has no standard under it")
+    expect check("{one_leg}tie level 1 load 1N") == unsupported
+    expect check("{one_leg}deck west level 1 load 1N on") == unsupported
+    expect check("{one_leg}deck west level 1 load 1N on A:0") == unsupported
+    expect check("{one_leg}deck east level 1 load 1N")
+      == stopped("line 3: this deck is in bay east, which isn't given above it")
+    expect check("{one_leg}standard B limit 9N\ndeck west level 1 load 1N on B:1")
+      == stopped("line 4: this deck is on standard B, which isn't under bay west")
   })
 }
 

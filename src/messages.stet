@@ -16,8 +16,12 @@ fn for_mistake(mistake: Mistake) -> Text {
       "'{word}' isn't a force like 1800N or 1.8kN, in steps of 0.001N and at most 9e15N"
     :negative_force(word) => "'{word}' is negative, and a load or a limit can't be"
     :bad_proportion(word) => "'{word}' isn't a standard and its whole number of parts, like A1:3"
+    :bad_level(word) => "'{word}' isn't a level, which is a whole number"
     :colon_in_name(name) => "'{name}' has a colon, and a standard's name can't"
     :repeated_name(keyword, name) => "{keyword.name} {name} is given twice"
+    :unknown_bay(name) => "this deck is in bay {name}, which isn't given above it"
+    :outside_bay(bay, standard) =>
+      "this deck is on standard {standard}, which isn't under bay {bay}"
   }
 }
 

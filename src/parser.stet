@@ -1,10 +1,12 @@
 // Reads a layout file, in which each line gives one standard or one load.
-import ./layout { Layout, Load, Standard }
+import ./layout { Layout, Load, Source, Standard }
 import ./shares { Force, Newtons, Parts }
 
 pub table Keyword | example: Str {
   standard        | "standard A1 limit 12kN"
   bay             | "bay west weight 1.8kN on A1:1 A2:1 B1:1 B2:1"
+  deck            | "deck west level 2 load 3kN"
+  tie             | "tie level 2 load 400N on A1:1"
 }
 
 pub type Mistake =
@@ -14,8 +16,11 @@ pub type Mistake =
   | bad_force(Text)
   | negative_force(Text)
   | bad_proportion(Text)
+  | bad_level(Text)
   | colon_in_name(Text)
   | repeated_name(Keyword, Text)
+  | unknown_bay(Text)
+  | outside_bay(bay: Text, standard: Text)
 
 pub data BadLine { line: Int, mistake: Mistake }
 
@@ -23,7 +28,11 @@ pub data BadLine { line: Int, mistake: Mistake }
 type Kilonewtons = Decimal(6)
 
 // What the lines so far have said.
-type Draft { standards: Map<Text, Standard> = Map(), bays: Map<Text, Load> = Map() }
+type Draft {
+  standards: Map<Text, Standard> = Map(),
+  loads: List<Load> = [],
+  proportions_by_bay: Map<Text, Map<Text, Parts>> = Map(),
+}
 
 pub fn parse(text: Str) -> Layout {
   var draft = Draft {}
@@ -32,7 +41,7 @@ pub fn parse(text: Str) -> Layout {
     draft.read_line(line, content) catch mistake { fail BadLine { line, mistake } }
   }
 
-  Layout { standards: draft.standards, loads: draft.bays.values() }
+  Layout { standards: draft.standards, loads: draft.loads }
 }
 
 fn Draft.read_line(edit self, line: Int, content: Str) {
@@ -49,6 +58,8 @@ fn Draft.read_line(edit self, line: Int, content: Str) {
   match keyword {
     :standard => @read_standard(line, words[1..])
     :bay => @read_bay(line, words[1..])
+    :deck => @read_deck(line, words[1..])
+    :tie => @read_tie(line, words[1..])
   }
 }
 
@@ -67,11 +78,34 @@ fn Draft.read_standard(edit self, line: Int, words: [Str]) {
 
 fn Draft.read_bay(edit self, line: Int, words: [Str]) {
   [name, "weight", force, ..] = words else fail Mistake.malformed(:bay)
-  if @bays.has(name) { fail Mistake.repeated_name(:bay, name) }
+  if @proportions_by_bay.has(name) { fail Mistake.repeated_name(:bay, name) }
   weight = parse_force(force)
   proportions = parse_proportions(:bay, words[3..])
-  @bays[name] = Load { line, source: :bay(name), weight, proportions }
+  @proportions_by_bay[name] = proportions
+  @loads.push(Load { line, source: :bay(name), weight, proportions })
 }
+
+// A deck is shared as its bay is, unless it has proportions of its own.
+fn Draft.read_deck(edit self, line: Int, words: [Str]) {
+  [bay, "level", level, "load", force, ..] = words else fail Mistake.malformed(:deck)
+  of_bay = @proportions_by_bay.get(bay) else fail Mistake.unknown_bay(bay)
+  proportions = if words.size == 5 { of_bay } else { parse_proportions(:deck, words[5..]) }
+  for standard, _ in proportions {
+    if not of_bay.has(standard) { fail Mistake.outside_bay(bay, standard) }
+  }
+
+  source = Source.deck(bay, parse_level(level))
+  @loads.push(Load { line, source, weight: parse_force(force), proportions })
+}
+
+fn Draft.read_tie(edit self, line: Int, words: [Str]) {
+  ["level", level, "load", force, ..] = words else fail Mistake.malformed(:tie)
+  source = Source.tie(parse_level(level))
+  weight = parse_force(force)
+  @loads.push(Load { line, source, weight, proportions: parse_proportions(:tie, words[4..]) })
+}
+
+fn parse_level(word: Str) -> Int { word.to_int() else fail Mistake.bad_level(word) }
 
 // Reads 1800N or 1.8kN. There's no default unit, since a wrong guess is out by a thousand times.
 fn parse_force(word: Str) -> Force {

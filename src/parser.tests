@@ -71,6 +71,9 @@ test "a line in another form isn't skipped" {
   expect mistake_in(each("standard", "standard A 1N", "standard A limit 1 kN"))
     == :malformed(:standard)
   expect mistake_in(each("bay", "bay west on A:1", "bay west weight 1N A:1")) == :malformed(:bay)
+  expect mistake_in("bay west weight 1N\ndeck west {each("load 1N", "level 1 load 1N 2N")}")
+    == :malformed(:deck)
+  expect mistake_in(each("tie load 1N on A:1", "tie level 1 load 1N A:1")) == :malformed(:tie)
 }
 
 test "a load can't be hidden in a comment by an unusual line break" {
@@ -78,4 +81,23 @@ test "a load can't be hidden in a comment by an unusual line break" {
   expect mistake_in("# note{line_break}bay west weight 1N on A:1") == :control_character
 }
 
-test "each keyword's example can be read" { expect mistake_in(each(Keyword.all).example) is none }
+test "the keywords' examples can be read" {
+  expect mistake_in(Keyword.all.map(keyword => keyword.example).join("\n")) is none
+}
+
+test "a deck is shared as its bay is, unless it says otherwise" {
+  loads = parse("""
+    bay west weight 1N on A:1 B:3
+    deck west level 1 load 2N on B:5
+    deck west level 2 load 3kN
+    """).loads
+  expect loads[1].proportions.keys() == ["B"] and loads[1].proportions["B"] == 5
+  expect loads[2] == Load { ..loads[0], line: 3, source: :deck("west", 2), weight: 3000 }
+}
+
+test "reads a tie" {
+  proportions: Map<Text, Parts> = Map.of_pairs([("A", 2)])
+  expect parse("tie level -1 load 0.4kN on A:2").loads
+    == [Load { line: 1, source: :tie(-1), weight: 400, proportions }]
+  expect mistake_in("tie level 1 load -400N on A:1") == :negative_force("-400N")
+}

@@ -18,7 +18,7 @@ fn breakdown(leg: Leg) -> Text {
     ["From", "Line", "Load (N)", "Part", "Share (N)", "Running total (N)"],
   ]
   var running_total: i128 = 0
-  for share in leg.shares {
+  for share in leg.shares.sorted_by(each => place_from_top(each.source)) {
     running_total += share.newtons
     rows.push([
       describe(share.source),
@@ -33,9 +33,20 @@ fn breakdown(leg: Leg) -> Text {
   unicode.format_table(rows, [:left, :right, :right, :right, :right, :right])
 }
 
+// A bay's own weight has no level. It goes first, so that the running total at a level is never
+// less than what the standard carries there.
+fn place_from_top(source: Source) -> (Int, i128) {
+  match source {
+    :bay(_) => (0, 0)
+    :deck(_, level) | :tie(level) => (1, -i128(level))
+  }
+}
+
 fn describe(source: Source) -> Text {
   match source {
     :bay(name) => "bay {name}, own weight"
+    :deck(bay, level) => "level {level}, deck in bay {bay}"
+    :tie(level) => "level {level}, tie"
   }
 }
 

@@ -41,3 +41,26 @@ test "the last line names every overloaded leg, or says that there's none" {
   expect report_on("{standards}bay 1 weight 11N on A:1 B:1")
     .ends_with("\nFAIL: 2 legs are overloaded: B, A\n")
 }
+
+test "adds the shares from the top of the standard down" {
+  layout = """
+    standard A limit 1kN
+    tie level -1 load 1N on A:1
+    bay west weight 10N on A:1
+    deck west level 2 load 20N
+    deck west level 10 load 30N
+    tie level 2 load 40N on A:1
+    deck west level 2 load 20N
+    """
+  expect report_on(layout).starts_with("""
+    Standard A
+    From                        Line  Load (N)  Part  Share (N)  Running total (N)
+    bay west, own weight           3        10   1/1         10                 10
+    level 10, deck in bay west     5        30   1/1         30                 40
+    level 2, deck in bay west      4        20   1/1         20                 60
+    level 2, tie                   6        40   1/1         40                100
+    level 2, deck in bay west      7        20   1/1         20                120
+    level -1, tie                  2         1   1/1          1                121
+
+    """)
+}
