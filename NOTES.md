@@ -19,3 +19,15 @@
 5. A load with no standard under it, or a missing limit, stops the check, with no totals printed.
 6. A line that can't be understood stops the check. It's never skipped or guessed at.
 7. The report shows where every newton of a total came from.
+
+## Other rules that a user would notice
+- A layout with no standards stops the check. A standard with nothing on it passes, but still needs a limit.
+- A standard or a bay that's given twice stops the check, and so does a standard that's named twice
+  in one load's proportions.
+- A standard may be given 0 parts of a load, but has to be in the layout, and some standard has to get more.
+- A standard's name can't have a colon. Its line may come before or after the loads that name it.
+- The file is UTF-8. A control character other than a tab stops the check, even in a comment, and so
+  does a mark that changes the direction of text.
+- Standards are reported in the file's order. Under each, the bays' own weights come first, as if they
+  all acted at the top, and then decks and ties from the highest level down, in the file's order within a level.
+- "OVERLOADED by" is rounded up to a whole newton.

@@ -31,6 +31,19 @@ test "exits with 1 if a leg is overloaded" with scenarios {
   })
 }
 
+const two_bays: [u8] = embed "../examples/two_bays.layout"
+
+test "the README's example" with scenarios {
+  with_tool(() => {
+    write_file("example", two_bays)
+    report = run_command("example").stdout
+
+    // A2 takes 451 N from each bay, 750 N from each lower deck, 1667 N of bricks and a 150 N tie.
+    expect report.contains("\nA2             4219       4000  OVERLOADED by 219 N\n")
+    expect report.ends_with("\nFAIL: 1 leg is overloaded: A2\n")
+  })
+}
+
 test "a gap in the layout stops the check" with scenarios {
   with_tool(() => {
     expect check("") == stopped("the layout has no standards")
