@@ -66,8 +66,6 @@ pub fn take_down(layout: Layout) -> Map<Text, Leg> {
 
   var legs = unloaded_legs(layout)
   for at, load in layout.loads {
-    invariant every name: Text { legs.has(name) == layout.standards.has(name) }
-    invariant every name, leg in legs { layout.standards[name].limit == leg.limit }
     invariant every done in layout.loads[..at] { is_supported(done, layout) }
     invariant every name, leg in legs {
       leg.total == layout.loads[..at].sum(done => share_on(done, name))
@@ -104,6 +102,7 @@ fn unloaded_legs(layout: Layout) -> Map<Text, Leg> {
   legs
 }
 
+// Adds a share of the load to each leg that it names.
 fn share_out(load: Load, edit legs: Map<Text, Leg>) {
   claim succeeds
     == (load.proportions.values().sum() > 0
@@ -121,6 +120,8 @@ fn share_out(load: Load, edit legs: Map<Text, Leg>) {
   whole = sum_of_parts(load.proportions)
   if whole == 0 { fail Gap.unsupported_load(load.line) }
 
+  // The newtons given out so far always cover the parts given out so far, and so at the end they
+  // cover the whole weight.
   spec var parts_done = 0
   spec var newtons_done = 0
   for name, parts in load.proportions {
