@@ -1,5 +1,6 @@
 // These tests run the real main on a simulated machine.
 import server/scenarios { CommandResult, run_command, start_command, write_file }
+import ./model
 
 const one_leg = "standard A limit 10N\nbay west weight 10N on A:1\n"
 
@@ -113,88 +114,18 @@ test "a reader that goes away ends the tool with 141" with scenarios {
   })
 }
 
-// A generated scaffold has four standards in a row, S0 to S3, and a bay between each two. Every
-// load is shared between the two sides of one bay.
-type BayNumber = Int where 0 <= it < 3
-type Millinewtons = Int where 0 <= it <= 20_000
-type Ratio { left: u8, right: u8 } where left > 0 or right > 0
-type Bay { weight: Millinewtons, ratio: Ratio }
-type Kind = deck | deck_with(Ratio) | tie(Ratio)
-type Extra { kind: Kind, bay: BayNumber, level: i8, weight: Millinewtons }
-
-fn written(weight: Millinewtons) -> Text { "{weight / 1000}.{(weight % 1000).zero_pad(3)}N" }
-
-fn Ratio.written(self, bay: BayNumber) -> Text { "on S{bay}:{@left} S{bay + 1}:{@right}" }
-
-fn written_loads(bays: [Bay], extras: [Extra]) -> Text {
-  var text = ""
-  for at, bay in bays {
-    text.add("bay {at} weight {written(bay.weight)} {bay.ratio.written(at)}\n")
-  }
-
-  for extra in extras {
-    load = "level {extra.level} load {written(extra.weight)}"
-    text.add(match extra.kind {
-      :deck => "deck {extra.bay} {load}\n"
-      :deck_with(ratio) => "deck {extra.bay} {load} {ratio.written(extra.bay)}\n"
-      :tie(ratio) => "tie {load} {ratio.written(extra.bay)}\n"
-    })
-  }
-
-  text
+fn without_padding(report: Str) -> Text {
+  report.split('\n').map(line => line.words().list().join(" ")).join("\n")
 }
 
-// Finds each side's share by counting newtons until they cover it.
-fn model_add(edit totals: [Int], bay: BayNumber, weight: Millinewtons, ratio: Ratio) {
-  for side, parts in [ratio.left, ratio.right] {
-    var newtons = 0
-    while newtons * 1000 * (Int(ratio.left) + ratio.right) < weight * parts { newtons += 1 }
-    totals[bay + side] += newtons
-  }
-}
-
-fn model_totals(bays: [Bay], extras: [Extra]) -> List<Int> {
-  var totals = List.filled(4, 0)
-  for at, bay in bays { model_add(edit totals, at, bay.weight, bay.ratio) }
-  for extra in extras {
-    ratio = match extra.kind {
-      :deck => bays[extra.bay].ratio
-      :deck_with(own) | :tie(own) => own
-    }
-
-    model_add(edit totals, extra.bay, extra.weight, ratio)
-  }
-
-  totals
-}
-
-// A leg's limit is set this far from its total, so that every run is near the edge.
-type Margin = Int where -1 <= it <= 1
-
-test "the printed totals and verdicts match a simple model" (
-  bays: [Bay; 3],
-  extras: List<Extra>,
-  margins: [Margin; 4],
-) with scenarios {
-  totals = model_totals(bays, extras)
-  limits = List.filled_by(4, at => max(totals[at] + margins[at], 0))
-  var layout = written_loads(bays, extras)
-  for at, limit in limits { layout.add("standard S{at} limit {limit}N\n") }
-
+test "every row of the report, and the exit code, match a simple model" (scaffold: model.Scaffold)
+    with scenarios {
+  expected = scaffold.expected()
   with_tool(() => {
-    outcome = check(layout)
-    sections = outcome.stdout.split_text("\n\n").list()
-    summary = sections[4].lines()[1..].map(row => row.words().list().join(" "))
-    var any_overloaded = false
-    for at, total in totals {
-      is_overloaded = total > limits[at]
-      verdict = if is_overloaded { "OVERLOADED by 1 N" } else { "passes" }
-      expect summary[at] == "S{at} {total} {limits[at]} {verdict}"
-      expect sections[at].starts_with("Standard S{at}\n") and sections[at].ends_with(" {total}")
-      if is_overloaded { any_overloaded = true }
-    }
-
-    expect outcome.exit_code == if any_overloaded { 1 } else { 0 }
+    outcome = check(scaffold.layout())
+    expect outcome.stderr == ""
+    expect without_padding(outcome.stdout) == expected.report
+    expect outcome.exit_code == expected.exit_code
   })
 }
 
