@@ -2,9 +2,11 @@
 import unicode
 import ./layout { Source }
 import ./shares { Force }
-import ./takedown { Leg, overloaded }
+import ./takedown { Leg, all_within_limits, overloaded }
 
 pub fn render(legs: Map<Text, Leg>) -> Text {
+  claim result.ends_with("\n{verdict(legs)}\n")
+
   var report = ""
   for name, leg in legs { report.add("Standard {name}\n{breakdown(leg)}\n") }
   report.add("{summary(legs)}\n{verdict(legs)}\n")
@@ -53,14 +55,23 @@ fn describe(source: Source) -> Text {
 fn summary(legs: Map<Text, Leg>) -> Text {
   var rows: List<List<Text>> = [["Standard", "Total (N)", "Limit (N)", "Result"]]
   for name, leg in legs {
-    outcome: Text = if leg.passes() { "passes" } else { "OVERLOADED by {leg.excess()} N" }
-    rows.push([name, "{leg.total}", in_newtons(leg.limit), outcome])
+    rows.push([name, "{leg.total}", in_newtons(leg.limit), outcome(leg)])
   }
 
   unicode.format_table(rows, [:left, :right, :right, :left])
 }
 
+fn outcome(leg: Leg) -> Text {
+  spec over = leg.total * 1000 - leg.limit.units
+  claim if over <= 0 { result == "passes" }
+  claim if over > 0 { result == "OVERLOADED by {(over + 999) / 1000} N" }
+
+  if leg.passes() { "passes" } else { "OVERLOADED by {leg.excess()} N" }
+}
+
 fn verdict(legs: Map<Text, Leg>) -> Text {
+  claim result.starts_with(if all_within_limits(legs) { "PASS: " } else { "FAIL: " })
+
   names = overloaded(legs)
   if names.is_empty() { return "PASS: every leg is within its limit." }
   "FAIL: {names.size.with_noun("leg is", "legs are")} overloaded: {names.join(", ")}"

@@ -170,7 +170,18 @@ pub fn Leg.passes(self) -> Bool {
 }
 
 // Returns how far the total is above the limit, rounded up to a whole newton.
-pub fn Leg.excess(self) -> i128 { @total - @limit.to_int(:floor) }
+pub fn Leg.excess(self) -> i128 {
+  // Taking this much off the leg is enough to bring it within its limit, and a newton less isn't.
+  claim (@total - result) * 1000 <= @limit.units
+  claim (@total - (result - 1)) * 1000 > @limit.units
+
+  @total - @limit.to_int(:floor)
+}
+
+// Whether every leg's rounded total is within its limit.
+pub spec fn all_within_limits(legs: Map<Text, Leg>) -> Bool {
+  every _, leg in legs { leg.total * 1000 <= leg.limit.units }
+}
 
 // Returns the names of the legs that don't pass. The scaffold passes only if there are none.
 pub fn overloaded(legs: Map<Text, Leg>) -> List<Text> {
@@ -178,7 +189,7 @@ pub fn overloaded(legs: Map<Text, Leg>) -> List<Text> {
     result.has(name) == (legs.get(name) is some(leg) and not leg.passes())
   }
 
-  claim result.is_empty() == every _, leg in legs { leg.total * 1000 <= leg.limit.units }
+  claim result.is_empty() == all_within_limits(legs)
 
   legs.keys().filter(name => not legs[name].passes())
 }

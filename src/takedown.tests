@@ -30,6 +30,13 @@ test "a leg passes at its limit, and not above it" {
   expect take_down(row(0, loads))["B"].passes()
 }
 
+test "the excess is rounded up to a whole newton" {
+  loads: List<Load> = [bay(100, [("A", 1)])]
+  expect take_down(row(99.999, loads))["A"].excess() == 1
+  expect take_down(row(60, loads))["A"].excess() == 40
+  expect take_down(row(59.999, loads))["A"].excess() == 41
+}
+
 test "a load with no standard under it stops the check" {
   expect take_down(row(500, [bay(1, [])])) fails :unsupported_load(9)
   expect take_down(row(500, [bay(1, [("A", 0), ("B", 0)])])) fails :unsupported_load(9)
