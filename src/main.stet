@@ -25,6 +25,17 @@ const exit_report_lost: u8 = 3
 type NotUtf8 {}
 
 fn check_file(file: cli.FileOrDash) -> Map<Text, takedown.Leg> {
+  // The legs are those of the text that was read.
+  claim if succeeds {
+    any io.Reader.read_all(_, _) returned contents {
+      any parser.parse(text) returned layout {
+        text.bytes == contents and any takedown.take_down(given) returned legs {
+          identical(given, layout) and identical(legs, result)
+        }
+      }
+    }
+  }
+
   contents = io.reader_or_stdin(file.path()).read_all()
   text = contents.utf8() else fail NotUtf8 {}
   takedown.take_down(parser.parse(text))
@@ -35,6 +46,24 @@ fn report_error(exit_code: u8, message: Str) -> u8 {
 }
 
 fn main() -> u8 {
+  // The numbers here are the README's. Once there are totals, the report on them is all that's
+  // printed and the exit code is their verdict, unless the report couldn't be written.
+  claim check_file.calls.size <= 1
+  claim every check_file(_) returned legs {
+    if io.with_stdout failed _ {
+      result == 3
+    } else {
+      result == (if takedown.all_within_limits(legs) { 0 } else { 1 })
+        and io.printed() == report.render(legs).bytes
+    }
+  }
+
+  // A check that's stopped prints nothing.
+  claim if check_file failed _ { result == 2 and io.printed() == [] }
+
+  // Only the command line itself, as with --help, keeps the check from being run.
+  claim check_file called or cli.read<Options> failed _
+
   options = cli.read<Options>("legload") catch e { return cli.report(e) }
   legs = check_file(options.file) catch e {
     message: Text = match e {
