@@ -29,8 +29,15 @@ It lists each standard's shares from the top down, then the totals and the verdi
 
     FAIL: 1 leg is overloaded: A2
 
-It exits with 0 if every leg passes, 1 if any is overloaded, 2 if the check was stopped, and 3 if the
-report couldn't be written. A stopped check prints no totals, just the first problem that it found.
+| Exit code | Meaning |
+|-|-|
+| 0 | Every leg passes. `--help` exits with 0 too, and checks nothing. |
+| 1 | Some leg is overloaded. |
+| 2 | The check was stopped, or the command line is wrong. It prints no totals, just the first problem that it found. |
+| 3 | The report couldn't be written, as on a full disk. |
+| 141 | The report's reader went away before it was all written, as with `\| head`. |
+
+Neither 3 nor 141 says anything about the verdict.
 
 ## The layout file
 

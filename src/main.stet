@@ -10,7 +10,8 @@ import ./report
 import ./takedown
 
 // Totals the load on every leg of a scaffold, and flags the legs that are over their limits.
-// Exits with 0 if every leg passes, 1 if any is overloaded, and 2 if the check was stopped.
+// Exits with 0 if every leg passes, 1 if any is overloaded, 2 if the check was stopped,
+// 3 if the report couldn't be written, and 141 if its reader went away, as head does.
 data Options {
   file: cli.FileOrDash,  // the layout, or - for standard input
 }

@@ -106,8 +106,18 @@ test "the command line needs a file" with scenarios {
   })
 }
 
-test "a reader that goes away ends the tool with 141" with scenarios {
+test "--help gives every exit code" with scenarios {
   with_tool(() => {
+    outcome = run_command("--help")
+    expect outcome.exit_code == 0
+    for code in [0, 1, 2, 3, 141] { expect outcome.stdout.words().has("{code}") }
+  })
+}
+
+test "a reader that goes away ends the tool with 141, whatever the verdict" with scenarios {
+  layout = each(one_leg, "{one_leg}bay east weight 1N on A:1")
+  with_tool(() => {
+    write_file("layout", layout)
     process = start_command("layout")
     process.close_output()
     expect process.wait_for_exit(1m) == 141

@@ -18,3 +18,8 @@ code=0
 [ "$(tail -n 1 out)" = 'FAIL: 1 leg is overloaded: B5000' ]
 [ "$(grep -c ' 10500  *10500  passes$' out)" = 19997 ]
 [ "$(grep -c ' 5250  *10500  passes$' out)" = 4 ]
+
+# This report is far more than a pipe holds, so head goes away before it's all written.
+{ code=0; "$PROGRAM" layout 2> err || code=$?; echo "$code" > code; } | head -n 1 > out
+[ "$(cat code)" = 141 ]
+[ ! -s err ]
