@@ -38,6 +38,29 @@ spec fn share_on(load: Load, name: Str) -> Int {
   rounded_share(load.weight, parts, load.proportions.values().sum())
 }
 
+// Whether a share is the named standard's share of this load, and says so in every field.
+spec fn is_share_of(share: Share, load: Load, name: Str) -> Bool {
+  share.line == load.line
+    and share.source == load.source
+    and share.weight == load.weight
+    and load.proportions.get(name) == share.parts
+    and share.whole == load.proportions.values().sum()
+    and share.newtons == share_on(load, name)
+}
+
+// Whether there's one share for each load that names the standard, in their order, and no other.
+spec fn are_shares_of(shares: [Share], loads: [Load], name: Str) -> Bool {
+  bearing = loads.filter(load => load.proportions.has(name))
+  shares.size == bearing.size
+    and every at, share in shares { is_share_of(share, bearing[at], name) }
+}
+
+// Whether a leg has gained its share of a load that names it, and is otherwise as it was.
+spec fn has_taken(after: [Share], before: [Share], load: Load, name: Str) -> Bool {
+  if not load.proportions.has(name) { return after == before }
+  after.last() is some(share) and after == before + [share] and is_share_of(share, load, name)
+}
+
 // The newtons on all of the legs together.
 spec fn carried(legs: Map<Text, Leg>) -> Int { legs.values().sum(leg => leg.total) }
 
@@ -59,6 +82,14 @@ pub fn take_down(layout: Layout) -> Map<Text, Leg> {
     every name, leg in result { leg.total == layout.loads.sum(load => share_on(load, name)) }
   }
 
+  // The shares that are kept for the report are those same ones.
+  claim if succeeds {
+    every name, leg in result { are_shares_of(leg.shares, layout.loads, name) }
+  }
+
+  // The legs are in the layout's order.
+  claim if succeeds { result.keys() == layout.standards.keys() }
+
   // No weight goes missing.
   claim if succeeds {
     carried(result) * 1000 >= layout.loads.sum(load => load.weight.units)
@@ -71,6 +102,8 @@ pub fn take_down(layout: Layout) -> Map<Text, Leg> {
       leg.total == layout.loads[..at].sum(done => share_on(done, name))
     }
 
+    invariant every name, leg in legs { are_shares_of(leg.shares, layout.loads[..at], name) }
+    invariant legs.keys() == layout.standards.keys()
     invariant carried(legs) * 1000 >= layout.loads[..at].sum(done => done.weight.units)
 
     share_out(load, edit legs)
@@ -90,6 +123,12 @@ fn unloaded_legs(layout: Layout) -> Map<Text, Leg> {
   claim if succeeds {
     every name, leg in result { layout.standards[name].limit == leg.limit and leg.total == 0 }
   }
+
+  claim if succeeds {
+    every _, leg in result { leg.shares.is_empty() }
+  }
+
+  claim if succeeds { result.keys() == layout.standards.keys() }
 
   if layout.standards.is_empty() { fail Gap.no_standards }
 
@@ -113,6 +152,11 @@ fn share_out(load: Load, edit legs: Map<Text, Leg>) {
     every name, leg in legs { leg.total == (old legs)[name].total + share_on(load, name) }
   }
 
+  claim legs.keys() == (old legs).keys()
+  claim if succeeds {
+    every name, leg in legs { has_taken(leg.shares, (old legs)[name].shares, load, name) }
+  }
+
   claim if succeeds {
     (carried(legs) - carried(old legs)) * 1000 >= load.weight.units
   }
@@ -129,6 +173,14 @@ fn share_out(load: Load, edit legs: Map<Text, Leg>) {
     invariant every other, leg in legs {
       leg.total
         == (old legs)[other].total + if _rest.has(other) { 0 } else { share_on(load, other) }
+    }
+
+    invariant every other, leg in legs {
+      if _rest.has(other) {
+        leg.shares == (old legs)[other].shares
+      } else {
+        has_taken(leg.shares, (old legs)[other].shares, load, other)
+      }
     }
 
     invariant parts_done + _rest.entry_list().sum(entry => entry.value) == whole
