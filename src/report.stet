@@ -2,7 +2,7 @@
 import unicode
 import ./layout { Source }
 import ./shares { Force }
-import ./takedown { Leg, all_within_limits, overloaded }
+import ./takedown { Leg, Share, all_within_limits, overloaded }
 
 pub fn render(legs: Map<Text, Leg>) -> Text {
   claim result.ends_with("\n{verdict(legs)}\n")
@@ -16,11 +16,42 @@ pub fn render(legs: Map<Text, Leg>) -> Text {
 fn breakdown(leg: Leg) -> Text {
   if leg.shares.is_empty() { return "Nothing bears on it.\n" }
 
-  var rows: List<List<Text>> = [
+  table_of(
     ["From", "Line", "Load (N)", "Part", "Share (N)", "Running total (N)"],
-  ]
-  var running_total: i128 = 0
-  for share in leg.shares.sorted_by(each => place_from_top(each.source)) {
+    breakdown_rows(leg),
+    [:left, :right, :right, :right, :right, :right],
+  )
+}
+
+// Whether a row of a breakdown says where this share came from, and how it was worked out.
+spec fn shows_share(row: [Text], share: Share, running_total: Int) -> Bool {
+  row.size == 6
+    and row[0] == describe(share.source)
+    and row[1] == "{share.line}"
+    and row[2] == in_newtons(share.weight)
+    and row[3] == "{share.parts}/{share.whole}"
+    and row[4] == "{share.newtons}"
+    and row[5] == "{running_total}"
+}
+
+fn breakdown_rows(leg: Leg) -> List<List<Text>> {
+  spec listed = from_the_top(leg.shares)
+  claim result.size == leg.shares.size
+  claim every at, row in result {
+    shows_share(row, listed[at], listed[..at + 1].sum(share => share.newtons))
+  }
+
+  // The running total ends at the leg's total, so no newton is left unexplained.
+  claim if result.last() is some(row) { row.last() == "{leg.total}" }
+
+  var rows = List<List<Text>>(), running_total: i128 = 0
+  shares = from_the_top(leg.shares)
+  for at, share in shares {
+    invariant rows.size == at and running_total == shares[..at].sum(each => each.newtons)
+    invariant every done, row in rows {
+      shows_share(row, shares[done], shares[..done + 1].sum(each => each.newtons))
+    }
+
     running_total += share.newtons
     rows.push([
       describe(share.source),
@@ -32,7 +63,13 @@ fn breakdown(leg: Leg) -> Text {
     ])
   }
 
-  unicode.format_table(rows, [:left, :right, :right, :right, :right, :right])
+  rows
+}
+
+fn from_the_top(shares: [Share]) -> List<Share> {
+  claim is_permutation(result, shares)
+
+  shares.sorted_by(share => place_from_top(share.source))
 }
 
 // A bay's own weight has no level. It goes first, so that the running total at a level is never
@@ -53,12 +90,21 @@ fn describe(source: Source) -> Text {
 }
 
 fn summary(legs: Map<Text, Leg>) -> Text {
-  var rows: List<List<Text>> = [["Standard", "Total (N)", "Limit (N)", "Result"]]
-  for name, leg in legs {
-    rows.push([name, "{leg.total}", in_newtons(leg.limit), outcome(leg)])
+  table_of(["Standard", "Total (N)", "Limit (N)", "Result"], summary_rows(legs), [
+    :left,
+    :right,
+    :right,
+    :left,
+  ])
+}
+
+fn summary_rows(legs: Map<Text, Leg>) -> List<List<Text>> {
+  claim result.size == legs.size
+  claim every at, name in legs.keys() {
+    result[at] == [name, "{legs[name].total}", in_newtons(legs[name].limit), outcome(legs[name])]
   }
 
-  unicode.format_table(rows, [:left, :right, :right, :left])
+  legs.map((name, leg) => [name, "{leg.total}", in_newtons(leg.limit), outcome(leg)])
 }
 
 fn outcome(leg: Leg) -> Text {
@@ -78,3 +124,12 @@ fn verdict(legs: Map<Text, Leg>) -> Text {
 }
 
 fn in_newtons(force: Force) -> Text { force.text().without_trailing_zeros() }
+
+fn table_of(
+  take headings: List<Text>,
+  take rows: List<List<Text>>,
+  alignments: [unicode.Align],
+) -> Text {
+  rows.insert(0, headings)
+  unicode.format_table(rows, alignments)
+}
