@@ -1,4 +1,5 @@
 // Reads a layout file, in which each line gives one standard or one load.
+import ./grammar
 import ./layout { Layout, Load, Source, Standard }
 import ./shares { Force, Newtons, Parts }
 
@@ -35,8 +36,20 @@ type Draft {
 }
 
 pub fn parse(text: Str) -> Layout {
+  // Each line that isn't blank or a comment becomes exactly one standard or one load, in the file's
+  // order, and there are no others.
+  claim if succeeds {
+    result.standards.values().map(standard => standard.line) == grammar.standard_lines(text.lines())
+      and result.loads.map(load => load.line) == grammar.load_lines(text.lines())
+  }
+
   var draft = Draft {}
-  for at, content in text.lines() {
+  lines = text.lines()
+  for at, content in lines {
+    invariant draft.standards.values().map(standard => standard.line)
+      == grammar.standard_lines(lines[..at])
+    invariant draft.loads.map(load => load.line) == grammar.load_lines(lines[..at])
+
     line = at + 1
     draft.read_line(line, content) catch mistake { fail BadLine { line, mistake } }
   }
@@ -45,6 +58,18 @@ pub fn parse(text: Str) -> Layout {
 }
 
 fn Draft.read_line(edit self, line: Int, content: Str) {
+  claim if succeeds {
+    @standards.values().map(standard => standard.line)
+      == (old @standards).values().map(standard => standard.line)
+        + if grammar.is_standard_line(content) { [line] } else { [] }
+  }
+
+  claim if succeeds {
+    @loads.map(load => load.line)
+      == (old @loads).map(load => load.line)
+        + if grammar.is_load_line(content) { [line] } else { [] }
+  }
+
   // This covers comments too. An editor may show a lone CR as a new line, and a load on that line
   // would be lost in the comment.
   for char in content.chars {
