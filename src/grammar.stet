@@ -1,5 +1,7 @@
 // What the lines of a layout file mean, for the parser's claims. None of this is run, and it uses
 // none of the parser's code, so that one slip can't change both.
+import ./layout { Load, Standard }
+import ./shares { Force, Parts }
 
 // The words of a line, up to any comment.
 pub spec fn words_of(content: [u8]) -> List<List<u8>> { content.cut('#').0.word_list() }
@@ -21,4 +23,81 @@ pub spec fn standard_lines(lines: [Str]) -> List<Int> {
 pub spec fn load_lines(lines: [Str]) -> List<Int> {
   last = lines.last() else return []
   load_lines(lines[..lines.size - 1]) + if is_load_line(last) { [lines.size] } else { [] }
+}
+
+// A millinewton is a thousandth of a newton, and a millionth of a kilonewton.
+type Thousandths = Decimal(3)
+type Millionths = Decimal(6)
+
+// The force that a word such as 1800N or 1.8kN gives, in millinewtons.
+pub spec fn millinewtons_in(word: [u8]) -> Int? {
+  if not word.ends_with("N") { return none }
+  is_kilo = word.ends_with("kN")
+  number = word[..word.size - if is_kilo { 2 } else { 1 }]
+  if not is_utf8(number) { return none }
+  if is_kilo { Millionths.read(number)?.units } else { Thousandths.read(number)?.units }
+}
+
+pub spec fn gives_force(word: [u8], force: Force) -> Bool { millinewtons_in(word) == force.units }
+
+// Whether a word such as A1:3 gives these parts to this standard.
+pub spec fn gives_parts(word: [u8], name: Str, parts: Int) -> Bool {
+  (before, some(digits)) = word.cut(':') else return false
+  before == name and digits.parse_digits(10) == parts
+}
+
+// Whether the end of a load's line gives just these proportions, one for each word after "on".
+pub spec fn gives_proportions(words: [List<u8>], proportions: Map<Text, Parts>) -> Bool {
+  if words.size == 0 { return proportions.is_empty() }
+  words[0] == "on"
+    and proportions.size == words.size - 1
+    and every at, entry in proportions.entry_list() {
+      gives_parts(words[at + 1], entry.key, entry.value)
+    }
+}
+
+// Whether a line's words give this standard, and say nothing more.
+pub spec fn gives_standard(words: [List<u8>], name: Str, standard: Standard) -> Bool {
+  2 <= words.size <= 4
+    and words[0] == "standard"
+    and words[1] == name
+    and (words.size == 2 or words[2] == "limit")
+    and if standard.limit is some(limit) {
+      words.size == 4 and gives_force(words[3], limit)
+    } else {
+      words.size < 4
+    }
+}
+
+// Whether a line's words give this load, and say nothing more. A deck's line may leave out its
+// proportions.
+pub spec fn gives_load(words: [List<u8>], load: Load) -> Bool {
+  match load.source {
+    :bay(name) => words.size >= 4
+      and words[0] == "bay"
+      and words[1] == name
+      and words[2] == "weight"
+      and gives_force(words[3], load.weight)
+      and gives_proportions(words[4..], load.proportions)
+    :deck(bay, level) => words.size >= 6
+      and words[0] == "deck"
+      and words[1] == bay
+      and words[2] == "level"
+      and parsed_int(words[3]) == level
+      and words[4] == "load"
+      and gives_force(words[5], load.weight)
+      and (words.size == 6 or gives_proportions(words[6..], load.proportions))
+    :tie(level) => words.size >= 5
+      and words[0] == "tie"
+      and words[1] == "level"
+      and parsed_int(words[2]) == level
+      and words[3] == "load"
+      and gives_force(words[4], load.weight)
+      and gives_proportions(words[5..], load.proportions)
+  }
+}
+
+// The words on a line of the file, counting from 1.
+pub spec fn words_on(lines: [Str], line: Int) -> List<List<u8>> {
+  if 1 <= line <= lines.size { words_of(lines[line - 1]) } else { [] }
 }

@@ -43,12 +43,32 @@ pub fn parse(text: Str) -> Layout {
       and result.loads.map(load => load.line) == grammar.load_lines(text.lines())
   }
 
+  // Each of them is just what its line says.
+  claim if succeeds {
+    every name, standard in result.standards {
+      grammar.gives_standard(grammar.words_on(text.lines(), standard.line), name, standard)
+    }
+  }
+
+  claim if succeeds {
+    every load in result.loads {
+      grammar.gives_load(grammar.words_on(text.lines(), load.line), load)
+    }
+  }
+
   var draft = Draft {}
   lines = text.lines()
   for at, content in lines {
     invariant draft.standards.values().map(standard => standard.line)
       == grammar.standard_lines(lines[..at])
     invariant draft.loads.map(load => load.line) == grammar.load_lines(lines[..at])
+    invariant every name, standard in draft.standards {
+      grammar.gives_standard(grammar.words_on(lines, standard.line), name, standard)
+    }
+
+    invariant every load in draft.loads {
+      grammar.gives_load(grammar.words_on(lines, load.line), load)
+    }
 
     line = at + 1
     draft.read_line(line, content) catch mistake { fail BadLine { line, mistake } }
@@ -68,6 +88,22 @@ fn Draft.read_line(edit self, line: Int, content: Str) {
     @loads.map(load => load.line)
       == (old @loads).map(load => load.line)
         + if grammar.is_load_line(content) { [line] } else { [] }
+  }
+
+  claim if succeeds {
+    every name, standard in @standards {
+      (old @standards).get(name) == standard
+        or (standard.line == line
+          and grammar.gives_standard(grammar.words_of(content), name, standard))
+    }
+  }
+
+  claim if succeeds {
+    identical(@loads, old @loads)
+      or (@loads.last() is some(load)
+        and identical(@loads, old @loads + [load])
+        and load.line == line
+        and grammar.gives_load(grammar.words_of(content), load))
   }
 
   // This covers comments too. An editor may show a lone CR as a new line, and a load on that line
@@ -134,6 +170,8 @@ fn parse_level(word: Str) -> Int { word.to_int() else fail Mistake.bad_level(wor
 
 // Reads 1800N or 1.8kN. There's no default unit, since a wrong guess is out by a thousand times.
 fn parse_force(word: Str) -> Force {
+  claim if succeeds { grammar.gives_force(word, result) }
+
   newtons = parse_newtons(word) else fail Mistake.bad_force(word)
   Force.of(newtons) else fail Mistake.negative_force(word)
 }
@@ -149,6 +187,8 @@ fn parse_newtons(word: Str) -> Newtons? {
 
 // Reads the end of a load's line, which is either nothing or like `on A1:1 A2:3`.
 fn parse_proportions(keyword: Keyword, words: [Str]) -> Map<Text, Parts> {
+  claim if succeeds { grammar.gives_proportions(words, result) }
+
   var proportions = Map<Text, Parts>()
   if words.is_empty() { return proportions }
   if words[0] != "on" { fail Mistake.malformed(keyword) }
