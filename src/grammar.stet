@@ -70,7 +70,7 @@ pub spec fn gives_standard(words: [List<u8>], name: Str, standard: Standard) -> 
 }
 
 // Whether a line's words give this load, and say nothing more. A deck's line may leave out its
-// proportions.
+// proportions, and then `follows_its_bay` says what they are.
 pub spec fn gives_load(words: [List<u8>], load: Load) -> Bool {
   match load.source {
     :bay(name) => words.size >= 4
@@ -100,4 +100,30 @@ pub spec fn gives_load(words: [List<u8>], load: Load) -> Bool {
 // The words on a line of the file, counting from 1.
 pub spec fn words_on(lines: [Str], line: Int) -> List<List<u8>> {
   if 1 <= line <= lines.size { words_of(lines[line - 1]) } else { [] }
+}
+
+// Whether a deck is shared exactly as this bay is, or else in proportions of its own that name only
+// standards under the bay.
+pub spec fn is_shared_within(words: [List<u8>], deck: Load, of_bay: Map<Text, Parts>) -> Bool {
+  if words.size == 6 { return identical(deck.proportions, of_bay) }
+  every standard, _ in deck.proportions { of_bay.has(standard) }
+}
+
+// If the load is a deck, whether its bay is given above it, and it's shared within that bay.
+pub spec fn follows_its_bay(lines: [Str], load: Load, loads: [Load]) -> Bool {
+  :deck(name, _) = load.source else return true
+  any bay in loads {
+    bay.source == :bay(name)
+      and bay.line < load.line
+      and is_shared_within(words_on(lines, load.line), load, bay.proportions)
+  }
+}
+
+// Whether no two bays have the same name, so that there's no doubt which one a deck is in.
+pub spec fn are_bays_distinct(loads: [Load]) -> Bool {
+  every at, load in loads {
+    if load.source is :bay(_) {
+      every earlier in loads[..at] { earlier.source != load.source }
+    }
+  }
 }

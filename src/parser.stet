@@ -34,6 +34,16 @@ type Draft {
   loads: List<Load> = [],
   proportions_by_bay: Map<Text, Map<Text, Parts>> = Map(),
 }
+  // The table of bays has just what their own lines said.
+  claim every name, proportions in @proportions_by_bay {
+    any bay in @loads {
+      bay.source == :bay(name) and identical(bay.proportions, proportions)
+    }
+  }
+  claim every load in @loads {
+    if load.source is :bay(name) { @proportions_by_bay.has(name) }
+  }
+  claim grammar.are_bays_distinct(@loads)
 
 pub fn parse(text: Str) -> Layout {
   // Each line that isn't blank or a comment becomes exactly one standard or one load, in the file's
@@ -56,6 +66,12 @@ pub fn parse(text: Str) -> Layout {
     }
   }
 
+  // A deck without proportions takes its bay's, and one with its own stays on its bay's standards.
+  claim if succeeds { grammar.are_bays_distinct(result.loads) }
+  claim if succeeds {
+    every load in result.loads { grammar.follows_its_bay(text.lines(), load, result.loads) }
+  }
+
   var draft = Draft {}
   lines = text.lines()
   for at, content in lines {
@@ -68,6 +84,10 @@ pub fn parse(text: Str) -> Layout {
 
     invariant every load in draft.loads {
       grammar.gives_load(grammar.words_on(lines, load.line), load)
+    }
+
+    invariant every load in draft.loads {
+      load.line <= at and grammar.follows_its_bay(lines, load, draft.loads)
     }
 
     line = at + 1
@@ -104,6 +124,14 @@ fn Draft.read_line(edit self, line: Int, content: Str) {
         and identical(@loads, old @loads + [load])
         and load.line == line
         and grammar.gives_load(grammar.words_of(content), load))
+  }
+
+  claim if succeeds
+      and @loads.size > (old @loads).size
+      and @loads.last() is some(deck)
+      and deck.source is :deck(bay, _) {
+    (old @proportions_by_bay).get(bay) is some(of_bay)
+      and grammar.is_shared_within(grammar.words_of(content), deck, of_bay)
   }
 
   // This covers comments too. An editor may show a lone CR as a new line, and a load on that line
