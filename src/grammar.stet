@@ -127,3 +127,21 @@ pub spec fn are_bays_distinct(loads: [Load]) -> Bool {
     }
   }
 }
+
+// The millinewtons that a line puts on the scaffold.
+pub spec fn weight_on(content: [u8]) -> Int {
+  words = words_of(content)
+  keyword = words.first() else return 0
+  if keyword == "standard" { return 0 }
+  force =
+    words.get(if keyword == "bay" { 3 } else if keyword == "tie" { 4 } else { 5 }) else return 0
+  millinewtons_in(force) else 0
+}
+
+// The millinewtons that all of a file's lines put on the scaffold.
+pub spec fn weight_in(lines: [Str]) -> Int { lines.sum(content => weight_on(content)) }
+
+// Whether a line has nothing that could make an editor show it as other than it is.
+pub spec fn is_plain(content: Str) -> Bool {
+  every char in content.chars { char == '\t' or not char.is_unsafe_to_print() }
+}

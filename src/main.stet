@@ -4,6 +4,7 @@
 import cli
 import io
 import system
+import ./grammar
 import ./messages
 import ./parser
 import ./report
@@ -34,6 +35,13 @@ fn check_file(file: cli.FileOrDash) -> Map<Text, takedown.Leg> {
           identical(given, layout) and identical(legs, result)
         }
       }
+    }
+  }
+
+  // No weight goes missing between the file and the legs.
+  claim if succeeds {
+    every parser.parse(text) returned _ {
+      takedown.carried(result) * 1000 >= grammar.weight_in(text.lines())
     }
   }
 

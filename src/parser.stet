@@ -72,6 +72,15 @@ pub fn parse(text: Str) -> Layout {
     every load in result.loads { grammar.follows_its_bay(text.lines(), load, result.loads) }
   }
 
+  // No weight is lost in the reading, and none can be hidden in a comment by an unusual line break.
+  claim if succeeds {
+    result.loads.sum(load => load.weight.units) == grammar.weight_in(text.lines())
+  }
+
+  claim if succeeds {
+    every content in text.lines() { grammar.is_plain(content) }
+  }
+
   var draft = Draft {}
   lines = text.lines()
   for at, content in lines {
@@ -89,6 +98,9 @@ pub fn parse(text: Str) -> Layout {
     invariant every load in draft.loads {
       load.line <= at and grammar.follows_its_bay(lines, load, draft.loads)
     }
+
+    invariant draft.loads.sum(load => load.weight.units) == grammar.weight_in(lines[..at])
+    invariant every done in lines[..at] { grammar.is_plain(done) }
 
     line = at + 1
     draft.read_line(line, content) catch mistake { fail BadLine { line, mistake } }
@@ -134,12 +146,14 @@ fn Draft.read_line(edit self, line: Int, content: Str) {
       and grammar.is_shared_within(grammar.words_of(content), deck, of_bay)
   }
 
-  // This covers comments too. An editor may show a lone CR as a new line, and a load on that line
-  // would be lost in the comment.
-  for char in content.chars {
-    if char != '\t' and char.is_unsafe_to_print() { fail Mistake.control_character }
+  claim if succeeds {
+    @loads.sum(load => load.weight.units)
+      == (old @loads).sum(load => load.weight.units) + grammar.weight_on(content)
   }
 
+  claim if succeeds { grammar.is_plain(content) }
+
+  refuse_control_characters(content)
   (statement, _comment) = content.cut('#')
   words = statement.words().list()
   first = words.first() else return
@@ -149,6 +163,18 @@ fn Draft.read_line(edit self, line: Int, content: Str) {
     :bay => @read_bay(line, words[1..])
     :deck => @read_deck(line, words[1..])
     :tie => @read_tie(line, words[1..])
+  }
+}
+
+// This covers comments too. An editor may show a lone CR as a new line, and a load on that line
+// would be lost in the comment.
+fn refuse_control_characters(content: Str) {
+  claim succeeds == grammar.is_plain(content)
+
+  for char in content.chars {
+    invariant grammar.is_plain(content) == grammar.is_plain(_rest)
+
+    if char != '\t' and char.is_unsafe_to_print() { fail Mistake.control_character }
   }
 }
 

@@ -62,7 +62,7 @@ spec fn has_taken(after: [Share], before: [Share], load: Load, name: Str) -> Boo
 }
 
 // The newtons on all of the legs together.
-spec fn carried(legs: Map<Text, Leg>) -> Int { legs.values().sum(leg => leg.total) }
+pub spec fn carried(legs: Map<Text, Leg>) -> Int { legs.values().sum(leg => leg.total) }
 
 // Returns each standard's leg, by name and in the layout's order.
 pub fn take_down(layout: Layout) -> Map<Text, Leg> {
