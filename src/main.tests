@@ -139,6 +139,29 @@ test "every row of the report, and the exit code, match a simple model" (scaffol
   })
 }
 
+// A line that stops the check wherever it's put, and what's said about it.
+table Flaw    | line: Str                          | message: Str {
+  misspelled  | "Tie level 1 load 1N on A0:1"      | "'Tie' can't begin a line; use one of: standard, bay, deck, tie"
+  no_bay      | "deck 3 level 1 load 1N"           | "this deck is in bay 3, which isn't given above it"
+  no_limit    | "standard C0"                      | "standard C0 has no limit"
+  no_parts    | "tie level 1 load 1N on A0:0"      | "this load has no standard under it"
+  no_standard | "tie level 1 load 1N on A0:1 C0:1" | "this load is on standard C0, which isn't in the layout"
+}
+
+test "one flaw anywhere in a sound layout stops the check, and its line is named" (
+  scaffold: model.Scaffold,
+  flaw: Flaw,
+  position: u16,
+) with scenarios {
+  layout = scaffold.layout()
+  var lines = layout.lines()
+  at = Int(position) % (lines.size + 1)
+  lines.insert(at, flaw.line)
+  with_tool(() => {
+    expect check(lines.join("\n")) == stopped("line {at + 1}: {flaw.message}")
+  })
+}
+
 test "a damaged layout gets a report or a message, and never both" (position: u16, new_byte: u8?)
     with scenarios {
   var layout =

@@ -81,6 +81,11 @@ test "a load can't be hidden in a comment by an unusual line break" {
   expect mistake_in("# note{line_break}bay west weight 1N on A:1") == :control_character
 }
 
+test "a mark that changes the direction of text is refused, even in a comment" {
+  mark = each("\u{61c}", "\u{200e}", "\u{200f}", "\u{202a}", "\u{202e}", "\u{2066}", "\u{2069}")
+  expect mistake_in("standard A limit 1N # {mark}") == :control_character
+}
+
 test "the keywords' examples can be read" {
   expect mistake_in(Keyword.all.map(keyword => keyword.example).join("\n")) is none
 }
