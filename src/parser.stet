@@ -109,6 +109,7 @@ pub fn parse(text: Str) -> Layout {
   Layout { standards: draft.standards, loads: draft.loads }
 }
 
+// Its claims are those of `parse`, for one line.
 fn Draft.read_line(edit self, line: Int, content: Str) {
   claim if succeeds {
     @standards.values().map(standard => standard.line)

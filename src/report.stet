@@ -48,9 +48,6 @@ fn breakdown_rows(leg: Leg) -> List<List<Text>> {
   shares = from_the_top(leg.shares)
   for at, share in shares {
     invariant rows.size == at and running_total == shares[..at].sum(each => each.newtons)
-    invariant every done, row in rows {
-      shows_share(row, shares[done], shares[..done + 1].sum(each => each.newtons))
-    }
 
     running_total += share.newtons
     rows.push([

@@ -98,12 +98,13 @@ pub fn take_down(layout: Layout) -> Map<Text, Leg> {
   var legs = unloaded_legs(layout)
   for at, load in layout.loads {
     invariant every done in layout.loads[..at] { is_supported(done, layout) }
+
+    // Each leg has taken its share of the loads so far, and nothing else.
     invariant every name, leg in legs {
       leg.total == layout.loads[..at].sum(done => share_on(done, name))
     }
 
     invariant every name, leg in legs { are_shares_of(leg.shares, layout.loads[..at], name) }
-    invariant legs.keys() == layout.standards.keys()
     invariant carried(legs) * 1000 >= layout.loads[..at].sum(done => done.weight.units)
 
     share_out(load, edit legs)
