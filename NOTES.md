@@ -10,6 +10,8 @@
   compared with the total at the foot, and levels only order the report.
 - **Should the geometry be checked?** The spec gives no positions, so a bay stands on whichever
   standards it names, however many they are. Nothing checks that they're neighbors.
+- **Should a layout have to mark its end?** The spec doesn't ask for that, so a file or a pipe that's
+  cut short is checked as it stands if its last line can still be read, and may pass without the lost loads.
 
 ## Rules that must always hold
 1. No leg is ever understated: each share is rounded up to a whole newton, and no further.
@@ -26,6 +28,7 @@
   in one load's proportions.
 - A standard may be given 0 parts of a load, but has to be in the layout, and some standard has to get more.
 - A standard's name can't have a colon. Its line may come before or after the loads that name it.
+- A force may have a plus sign, a bare point or an exponent, as in `+500N`, `.5kN` or `5e2N`.
 - The file is UTF-8. A control character other than a tab stops the check, even in a comment, and so
   does a mark that changes the direction of text.
 - Standards are reported in the file's order. Under each, the bays' own weights come first, as if they

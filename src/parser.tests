@@ -30,6 +30,10 @@ test "a force is read exactly, in either unit" (millinewtons: Int) {
     == force
 }
 
+test "a force may have a plus sign, a bare point or an exponent" {
+  expect parse_force(each("+500N", "500.N", ".5kN", "5e2N", "5E-1kN")) == 500
+}
+
 test "a force is refused if it would have to be guessed at or rounded" {
   word = each(
     "12",
