@@ -58,15 +58,38 @@ Each line gives one standard or one load, and `#` begins a comment.
 
 ## What's proved, and what's only tested
 
-These are proved for every layout, once it has been read:
-- Each share is the exact one rounded up: never below it, and less than a newton above.
-- A leg's total is the sum of its shares of every load, and the shares kept for its report add up to it.
-- Together the legs carry at least the whole weight.
-- A leg is counted as overloaded exactly when its rounded total is above its own limit.
+These are proved for every file that's read without a complaint:
+- Each line that isn't blank or a comment becomes exactly one standard or one load, and there are no others.
+- That line is in one of the forms above, and its names, level, force and proportions are taken as
+  written, in N or kN. So a line in any other form stops the check, and so does a control character other than a tab.
+- A deck without proportions takes its bay's, and one with its own names only its bay's standards.
+
+These are proved for every layout:
 - There are totals exactly when the layout has a standard, every standard has a limit, and every load
   gives some part to a standard and names none that's missing.
+- Each share is the exact one rounded up: never below it, and less than a newton above.
+- A leg has one share for each load that names it, with that load's own line, source, weight and
+  parts, and no other. Its total is their sum.
+- Together the legs carry at least all the weight that's written in the file.
+- A leg passes exactly when its rounded total is within its own limit. "OVERLOADED by" is the fewest
+  whole newtons that would have to come off for it to pass.
 
-Reading the file (including units, and which standards a deck takes from its bay), printing the report
-and choosing the exit code are only tested: by examples, against a simple model on generated
-scaffolds, on damaged files, and on a scaffold of 10,000 bays. Overflow is checked at run time, in
-sums that are wide enough for any file that fits in memory.
+These are proved of the report and the exit code:
+- A leg's breakdown is made from one row for each of its shares, and the running total ends at the
+  leg's total. The summary is made from one row for each leg, with its total, limit and result.
+- The report ends with PASS if every leg passes, and otherwise with FAIL. The exit code is then 0 or 1
+  to match, or 3 if writing the report failed.
+- A stopped check exits with 2, and prints nothing to standard output.
+
+These are only tested:
+- That a sound file is accepted, and which problem and line a stopped check names.
+- The report's wording: how a load's source, its weight and a limit are written, the order of a
+  breakdown's rows, the names after FAIL, and putting the rows into tables under the right headings.
+- The command line, opening the file that it names, and exit code 141, which comes from the runtime.
+
+The tests use examples, a simple model that gives every row of the report on generated scaffolds, the
+same scaffolds with a flaw put in, damaged files, and a scaffold of 10,000 bays.
+
+The proofs rely on Stet's library for what a line, a word, a number and a control character are. They
+cover runs that don't crash. Overflow is checked at run time, in sums that are wide enough for any file
+that fits in memory.
