@@ -78,6 +78,19 @@ test "a line that can't be read stops the check" with scenarios {
   })
 }
 
+// Returns a layout in which two bays each put 8 N on a leg that can carry 10 N.
+fn two_sections(first: Str, second: Str) -> Text {
+  west = "standard {first} limit 10N\nbay west weight 8N on {first}:1\n"
+  "{west}standard {second} limit 10N\nbay east weight 8N on {second}:1\n"
+}
+
+test "a leg can't be split in two by spellings that look the same" with scenarios {
+  (first, second) = each(("A2\u{200b}", "A2"), ("A2\u{a0}", "A2"), ("O\u{308}2", "\u{d6}2"))
+  with_tool(() => {
+    expect check(two_sections(first, second)) == stopped("line 3: standard {second} is given twice")
+  })
+}
+
 test "a deck or a tie with no standard under it stops the check" with scenarios {
   with_tool(() => {
     unsupported = stopped("line 3: this load has no standard under it")
