@@ -1,7 +1,8 @@
-// What the lines of a layout file mean, for the parser's claims. None of this is run, and it uses
-// none of the parser's code, so that one slip can't change both.
+// What the lines of a layout file mean, for the parser's claims. None of this is run. It shares
+// only `spelling.key` with the parser, so that a slip anywhere else can't change both.
 import ./layout { Load, Standard }
 import ./shares { Force, Parts }
+import ./spelling
 
 // The words of a line, up to any comment.
 pub spec fn words_of(content: [u8]) -> List<List<u8>> { content.cut('#').0.word_list() }
@@ -119,11 +120,20 @@ pub spec fn follows_its_bay(lines: [Str], load: Load, loads: [Load]) -> Bool {
   }
 }
 
-// Whether no two bays have the same name, so that there's no doubt which one a deck is in.
+// Whether no two standards' names look the same.
+pub spec fn are_standards_distinct(standards: Map<Text, Standard>) -> Bool {
+  every name, _ in standards {
+    every other, _ in standards { other == name or spelling.key(other) != spelling.key(name) }
+  }
+}
+
+// Whether no two bays' names look the same, so that there's no doubt which one a deck is in.
 pub spec fn are_bays_distinct(loads: [Load]) -> Bool {
   every at, load in loads {
-    if load.source is :bay(_) {
-      every earlier in loads[..at] { earlier.source != load.source }
+    if load.source is :bay(name) {
+      every earlier in loads[..at] {
+        if earlier.source is :bay(other) { spelling.key(other) != spelling.key(name) }
+      }
     }
   }
 }

@@ -67,10 +67,13 @@ pub fn parse(text: Str) -> Layout {
   }
 
   // A deck without proportions takes its bay's, and one with its own stays on its bay's standards.
-  claim if succeeds { grammar.are_bays_distinct(result.loads) }
   claim if succeeds {
     every load in result.loads { grammar.follows_its_bay(text.lines(), load, result.loads) }
   }
+
+  // No leg or bay is split in two under names that look the same.
+  claim if succeeds { grammar.are_standards_distinct(result.standards) }
+  claim if succeeds { grammar.are_bays_distinct(result.loads) }
 
   // No weight is lost in the reading, and none can be hidden in a comment by an unusual line break.
   claim if succeeds {

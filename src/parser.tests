@@ -1,3 +1,5 @@
+import unicode
+
 // The mistake that stops the last line of a text from being read.
 fn mistake_in(text: Str) -> Mistake? {
   _ = parse(text) catch e {
@@ -68,6 +70,50 @@ test "a name can't be given twice" {
   expect mistake_in("standard A limit 1N\nstandard A limit 9N") == :repeated_name(:standard, "A")
   expect mistake_in("bay west weight 1N\nbay west weight 2N") == :repeated_name(:bay, "west")
   expect mistake_in("bay west weight 1N on A:1 A:1") == :repeated_name(:standard, "A")
+}
+
+// Each of these looks unlike the others, and can be typed in two ways that look the same.
+table Letter | whole: Str | in_pieces: Str {
+  a          | "a"        | "a"
+  capital_a  | "A"        | "A"
+  a_ring     | "\u{e5}"   | "a\u{30a}"
+  a_umlaut   | "\u{e4}"   | "a\u{308}"
+  hangul     | "\u{ac00}" | "\u{1100}\u{1161}"
+}
+
+table Hidden         | text: Str {
+  nothing            | ""
+  no_break_space     | "\u{a0}"
+  soft_hyphen        | "\u{ad}"
+  zero_width_space   | "\u{200b}"
+  zero_width_joiner  | "\u{200d}"
+  ideographic_space  | "\u{3000}"
+  variation_selector | "\u{fe0f}"
+  byte_order_mark    | "\u{feff}"
+}
+
+type Typed { letter: Letter, is_whole: Bool, before: Hidden, within: Hidden, after: Hidden }
+
+fn Typed.name(self) -> Text {
+  (first, rest) = unicode.split_prefix_where(
+    if @is_whole { @letter.whole } else { @letter.in_pieces },
+    char => char is not '\u{308}' | '\u{30a}' | '\u{1161}',
+  )
+  "{@before.text}{first}{@within.text}{rest}2{@after.text}"
+}
+
+test "a standard or a bay is given twice exactly when the names look the same" (
+  first: Typed,
+  second: Typed,
+) {
+  (keyword, rest) = each((Keyword.standard, "limit 1N"), (Keyword.bay, "weight 1N"))
+  mistake =
+    mistake_in("{keyword.name} {first.name()} {rest}\n{keyword.name} {second.name()} {rest}")
+  if first.letter == second.letter {
+    expect mistake == :repeated_name(keyword, second.name())
+  } else {
+    expect mistake is none
+  }
 }
 
 test "a line in another form isn't skipped" {
