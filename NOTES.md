@@ -26,6 +26,9 @@
 - A layout with no standards stops the check. A standard with nothing on it passes, but still needs a limit.
 - A standard or a bay that's given twice stops the check, and so does a standard that's named twice
   in one load's proportions.
+- Two names count as one that's given twice if they differ only in invisible characters, in unusual
+  spaces such as the no-break space, or in how an accent was typed. A load still has to spell a name
+  exactly as the standard's or bay's own line does.
 - A standard may be given 0 parts of a load, but has to be in the layout, and some standard has to get more.
 - A standard's name can't have a colon. Its line may come before or after the loads that name it.
 - A force may have a plus sign, a bare point or an exponent, as in `+500N`, `.5kN` or `5e2N`.

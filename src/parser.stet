@@ -2,6 +2,7 @@
 import ./grammar
 import ./layout { Layout, Load, Source, Standard }
 import ./shares { Force, Newtons, Parts }
+import ./spelling
 
 pub table Keyword | example: Str {
   standard        | "standard A1 limit 12kN"
@@ -33,6 +34,10 @@ type Draft {
   standards: Map<Text, Standard> = Map(),
   loads: List<Load> = [],
   proportions_by_bay: Map<Text, Map<Text, Parts>> = Map(),
+
+  // The `spelling.key` of each name so far, for finding one that's given twice.
+  standard_keys: Set<Text> = Set(),
+  bay_keys: Set<Text> = Set(),
 }
   // The table of bays has just what their own lines said.
   claim every name, proportions in @proportions_by_bay {
@@ -41,8 +46,10 @@ type Draft {
     }
   }
   claim every load in @loads {
-    if load.source is :bay(name) { @proportions_by_bay.has(name) }
+    if load.source is :bay(name) { @bay_keys.has(spelling.key(name)) }
   }
+  claim every name, _ in @standards { @standard_keys.has(spelling.key(name)) }
+  claim grammar.are_standards_distinct(@standards)
   claim grammar.are_bays_distinct(@loads)
 
 pub fn parse(text: Str) -> Layout {
@@ -191,13 +198,13 @@ fn Draft.read_standard(edit self, line: Int, words: [Str]) {
 
   name = words[0]
   if name.has(':') { fail Mistake.colon_in_name(name) }
-  if @standards.has(name) { fail Mistake.repeated_name(:standard, name) }
+  if not @standard_keys.add(spelling.key(name)) { fail Mistake.repeated_name(:standard, name) }
   @standards[name] = Standard { line, limit }
 }
 
 fn Draft.read_bay(edit self, line: Int, words: [Str]) {
   [name, "weight", force, ..] = words else fail Mistake.malformed(:bay)
-  if @proportions_by_bay.has(name) { fail Mistake.repeated_name(:bay, name) }
+  if not @bay_keys.add(spelling.key(name)) { fail Mistake.repeated_name(:bay, name) }
   weight = parse_force(force)
   proportions = parse_proportions(:bay, words[3..])
   @proportions_by_bay[name] = proportions
@@ -209,12 +216,17 @@ fn Draft.read_deck(edit self, line: Int, words: [Str]) {
   [bay, "level", level, "load", force, ..] = words else fail Mistake.malformed(:deck)
   of_bay = @proportions_by_bay.get(bay) else fail Mistake.unknown_bay(bay)
   proportions = if words.size == 5 { of_bay } else { parse_proportions(:deck, words[5..]) }
+  refuse_standards_outside(bay, of_bay, proportions)
+  source = Source.deck(bay, parse_level(level))
+  @loads.push(Load { line, source, weight: parse_force(force), proportions })
+}
+
+fn refuse_standards_outside(bay: Str, of_bay: Map<Text, Parts>, proportions: Map<Text, Parts>) {
+  claim succeeds == (every standard, _ in proportions { of_bay.has(standard) })
+
   for standard, _ in proportions {
     if not of_bay.has(standard) { fail Mistake.outside_bay(bay, standard) }
   }
-
-  source = Source.deck(bay, parse_level(level))
-  @loads.push(Load { line, source, weight: parse_force(force), proportions })
 }
 
 fn Draft.read_tie(edit self, line: Int, words: [Str]) {
