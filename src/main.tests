@@ -91,6 +91,19 @@ test "a leg can't be split in two by spellings that look the same" with scenario
   })
 }
 
+test "a message shows a character that can't be seen in the layout" with scenarios {
+  with_tool(() => {
+    // This is what comes of joining two files that each begin with a byte-order mark.
+    expect check("\u{feff}{one_leg}\u{feff}standard B limit 1N") == stopped(
+      "line 3: '<U+FEFF>standard' can't begin a line; use one of: standard, bay, deck, tie"
+    )
+    expect check("standard A\u{a0}limit\u{a0}10N")
+      == stopped("line 1: standard A<U+00A0>limit<U+00A0>10N has no limit")
+    expect check("{one_leg}tie level 1 load 1N on A\u{200b}:1")
+      == stopped("line 3: this load is on standard A<U+200B>, which isn't in the layout")
+  })
+}
+
 test "a deck or a tie with no standard under it stops the check" with scenarios {
   with_tool(() => {
     unsupported = stopped("line 3: this load has no standard under it")
