@@ -104,6 +104,28 @@ test "a message shows a character that can't be seen in the layout" with scenari
   })
 }
 
+test "a stray character that can't be seen is reported as one that can, by its code" (position: u16)
+    with scenarios {
+  (hidden, code) = each(
+    ("\u{a0}", "<U+00A0>"),
+    ("\u{ad}", "<U+00AD>"),
+    ("\u{200b}", "<U+200B>"),
+    ("\u{3000}", "<U+3000>"),
+    ("\u{feff}", "<U+FEFF>"),
+    ("\u{e0100}", "<U+E0100>"),
+  )
+  layout = "{one_leg}deck west level 2 load 1N on A:3\ntie level 1 load 1N on A:1"
+
+  // A byte-order mark at the very start isn't stray.
+  at = 1 + Int(position) % layout.size
+  with_tool(() => {
+    visible = check("{layout[..at]}§{layout[at..]}")
+    expect visible.exit_code == 2
+    expect check("{layout[..at]}{hidden}{layout[at..]}")
+      == CommandResult { ..visible, stderr: visible.stderr.replace("§", code) }
+  })
+}
+
 test "a deck or a tie with no standard under it stops the check" with scenarios {
   with_tool(() => {
     unsupported = stopped("line 3: this load has no standard under it")
