@@ -34,6 +34,7 @@
 - A force may have a plus sign, a bare point or an exponent, as in `+500N`, `.5kN` or `5e2N`.
 - The file is UTF-8. A control character other than a tab stops the check, even in a comment, and so
   does a mark that changes the direction of text.
+- A message writes an invisible character or an unusual space as its code, as in `A2<U+200B>`.
 - Standards are reported in the file's order. Under each, the bays' own weights come first, as if they
   all acted at the top, and then decks and ties from the highest level down, in the file's order within a level.
 - "OVERLOADED by" is rounded up to a whole newton.

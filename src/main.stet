@@ -8,6 +8,7 @@ import ./grammar
 import ./messages
 import ./parser
 import ./report
+import ./spelling
 import ./takedown
 
 // Totals the load on every leg of a scaffold, and flags the legs that are over their limits.
@@ -51,7 +52,7 @@ fn check_file(file: cli.FileOrDash) -> Map<Text, takedown.Leg> {
 }
 
 fn report_error(exit_code: u8, message: Str) -> u8 {
-  io.report(exit_code, "legload: {system.unquoted_line(message)}")
+  io.report(exit_code, "legload: {system.unquoted_line(spelling.show_hidden(message))}")
 }
 
 fn main() -> u8 {

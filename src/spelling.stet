@@ -12,6 +12,20 @@ pub fn key(name: Str) -> Text {
   unicode.nfc(visible)
 }
 
+// Writes each character that can't be seen as its code, such as <U+200B>.
+pub fn show_hidden(text: Str) -> Text {
+  var shown = ""
+  for char in text.chars {
+    if is_hidden(char) {
+      shown.add("<U+{Int(char).hex(4).upper_ascii()}>")
+    } else {
+      shown.push_char(char)
+    }
+  }
+
+  shown
+}
+
 // Whether a character shows as nothing, or passes for an ordinary space.
 fn is_hidden(char: Char) -> Bool {
   unicode.is_default_ignorable(char) or (char.is_space() and char != ' ')
