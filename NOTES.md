@@ -5,13 +5,21 @@
   refused, since taking it off a leg would understate that leg whenever the pull isn't there.
 - **Must proportions add up to a set figure?** They're taken as a ratio, so `1:3` and `25:75` mean
   the same, and the standards that are named always carry the whole load. A corner that's left out
-  isn't noticed, and no part of a load can be given to the building.
+  isn't noticed, and no part of a load can be given to the building. Nor is a slip in
+  percentages noticed, such as `20:20:20:30`. Stating the whole, as in `A1:1/4`, would catch both.
 - **Is a leg's limit the same all the way up?** The spec gives a leg one allowable load, so it's
   compared with the total at the foot, and levels only order the report.
 - **Should the geometry be checked?** The spec gives no positions, so a bay stands on whichever
   standards it names, however many they are. Nothing checks that they're neighbors.
 - **Should a layout have to mark its end?** The spec doesn't ask for that, so a file or a pipe that's
   cut short is checked as it stands if its last line can still be read, and may pass without the lost loads.
+  A required last line, such as `end`, would stop that, but every existing layout would need one.
+- **Should a force like `5.000N` be refused?** The point is a decimal point, so that's 5 N. Someone who
+  writes thousands that way means 5 kN, and gets no warning. Refusing it would refuse `1.125N` too.
+- **Should names be kept to one alphabet?** A Latin `A2` and a Cyrillic `А2` are two standards, so a leg
+  that's given both ways has its load split, and may pass. The same goes for a blank character
+  that Unicode doesn't list as invisible or as a space, such as the braille blank. Allowing only ASCII
+  would stop both, though not `A0` for `AO`, but would refuse names in other languages.
 
 ## Rules that must always hold
 1. No leg is ever understated: each share is rounded up to a whole newton, and no further.
