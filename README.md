@@ -35,9 +35,10 @@ It lists each standard's shares from the top down, then the totals and the verdi
 | 1 | Some leg is overloaded. |
 | 2 | The check was stopped, or the command line is wrong. It prints no totals, just the first problem that it found. |
 | 3 | The report couldn't be written, as on a full disk. |
+| 101, 102 | The program itself failed: `--help` couldn't be written or there's a bug (101), or memory ran out (102). |
 | 141 | The report's reader went away before it was all written, as with `\| head`. |
 
-Neither 3 nor 141 says anything about the verdict.
+No code above 2 says anything about the verdict.
 
 ## The layout file
 
@@ -55,6 +56,7 @@ Each line gives one standard or one load, and `#` begins a comment.
 - Proportions are a ratio of whole numbers: `A1:2 B1:1` puts two thirds on A1 and one third on B1.
 - A name is one word, and case matters. A bay has to come before its decks.
 - A level is a whole number, and counts upward. Several decks or ties on one level all count.
+- Nothing marks the end of a layout, so one that's cut short can pass without its lost loads.
 
 ## What's proved, and what's only tested
 
@@ -63,6 +65,8 @@ These are proved for every file that's read without a complaint:
 - That line is in one of the forms above, and its names, level, force and proportions are taken as
   written, in N or kN. So a line in any other form stops the check, and so does a control character other than a tab.
 - A deck without proportions takes its bay's, and one with its own names only its bay's standards.
+- No standard or bay is given twice, even under two names that look the same. Deciding which names
+  look the same is only tested, and letters from different alphabets always count as different.
 
 These are proved for every layout:
 - There are totals exactly when the layout has a standard, every standard has a limit, and every load
@@ -86,6 +90,7 @@ These are only tested:
 - The report's wording: how a load's source, its weight and a limit are written, the order of a
   breakdown's rows, the names after FAIL, and putting the rows into tables under the right headings.
 - The command line, opening the file that it names, and exit code 141, which comes from the runtime.
+  So do 101 and 102, of which only the lost `--help` is tested.
 
 The tests use examples, a simple model that gives every row of the report on generated scaffolds, the
 same scaffolds with a flaw put in, damaged files, and a scaffold of 10,000 bays.

@@ -26,6 +26,7 @@ expect_text out 'PASS: every leg is within its limit.'
 if [ -w /dev/full ]; then
   expect_exit 3 sh -c '"$PROGRAM" layout > /dev/full'
   expect_text err 'the report is incomplete'
+  expect_exit 101 sh -c '"$PROGRAM" --help > /dev/full'
 fi
 
 echo 'bay east weight 0.001N on A:1' >> layout
