@@ -11,28 +11,28 @@ pub const millinewtons_per_newton = 1000
 // One side of a ratio, such as the 3 in 1:3.
 pub type Parts = Int where it >= 0
 
-// What `parts` out of `whole` of a weight comes to, in whole newtons and rounded up.
-pub spec fn rounded_share(weight: Force, parts: Int, whole: Int) -> Int {
+// How much of a load counts.
+pub type Percent = Int where 1 <= it <= 1000
+
+pub const in_full: Percent = 100
+
+// What `parts` out of `whole` of a percentage of a weight comes to, in whole newtons and rounded
+// up.
+pub spec fn rounded_share(weight: Force, percent: Int, parts: Int, whole: Int) -> Int {
   if whole <= 0 { return 0 }
-  (weight.units * parts).ceil_div(whole * millinewtons_per_newton)
+  (weight.units * percent * parts).ceil_div(whole * 100 * millinewtons_per_newton)
 }
 
-// Returns `parts` out of `whole` of a weight, in whole newtons and rounded up.
-pub fn share_of(weight: Force, parts: Parts, whole: i128) -> Int {
+// Returns `parts` out of `whole` of a percentage of a weight, in whole newtons and rounded up.
+pub fn share_of(weight: Force, percent: Percent, parts: Parts, whole: i128) -> Int {
   require whole > 0 and parts <= whole
-  claim result == rounded_share(weight, parts, whole)
+  claim result == rounded_share(weight, percent, parts, whole)
 
   // The share is never below the exact one, and is less than a newton above it.
-  claim result * 1000 * whole >= weight.units * parts
-  claim (result - 1) * 1000 * whole < weight.units * parts
+  claim result * 100_000 * whole >= weight.units * percent * parts
+  claim (result - 1) * 100_000 * whole < weight.units * percent * parts
 
-  // Rounding up twice gives the same answer as once, and no product here can overflow.
-  millinewtons = Int(divide_up(i128(weight.units) * parts, whole))
-  millinewtons.ceil_div(millinewtons_per_newton)
-}
-
-fn divide_up(amount: i128, divisor: i128) -> i128 {
-  require amount >= 0 and divisor > 0
-
-  if amount == 0 { 0 } else { (amount - 1) / divisor + 1 }
+  // The product of all three can be too large for an i128, but mul_div still works it exactly.
+  factored = i128(weight.units) * percent
+  Int(factored.mul_div(parts, whole * 100 * millinewtons_per_newton, :ceiling) else never)
 }

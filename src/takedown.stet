@@ -1,6 +1,6 @@
 // The load takedown: shares each load among its standards, and adds up what each leg carries.
 import ./layout { Layout, Load, Source }
-import ./shares { Force, Parts, rounded_share, share_of }
+import ./shares { Force, Parts, in_full, rounded_share, share_of }
 
 // What one leg takes of one load: `parts` out of `whole` of its weight, which is `newtons`.
 pub data Share { line: Int, source: Source, weight: Force, parts: Parts, whole: i128, newtons: Int }
@@ -35,7 +35,7 @@ spec fn is_complete(layout: Layout) -> Bool {
 // The newtons that a load puts on the named standard.
 spec fn share_on(load: Load, name: Str) -> Int {
   parts = load.proportions.get(name) else return 0
-  rounded_share(load.weight, parts, load.proportions.values().sum())
+  rounded_share(load.weight, 100, parts, load.proportions.values().sum())
 }
 
 // Whether a share is the named standard's share of this load, and says so in every field.
@@ -189,7 +189,7 @@ fn share_out(load: Load, edit legs: Map<Text, Leg>) {
     invariant newtons_done * 1000 * whole >= load.weight.units * parts_done
 
     edit leg = legs.get(name) else fail Gap.unknown_standard(load.line, name)
-    newtons = share_of(load.weight, parts, whole)
+    newtons = share_of(load.weight, in_full, parts, whole)
     spec parts_done += parts
     spec newtons_done += newtons
     leg.add(Share {
