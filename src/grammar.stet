@@ -57,6 +57,17 @@ pub spec fn gives_proportions(words: [List<u8>], proportions: Map<Text, Parts>) 
     }
 }
 
+// Whether the words after a load's force begin with just this group, or name none if it has none.
+pub spec fn gives_group(words: [List<u8>], group: Text?) -> Bool {
+  name = group else return words.size == 0 or words[0] != "group"
+  words.size >= 2 and words[0] == "group" and words[1] == name and not name.has(':')
+}
+
+// Where a load's proportions begin, given where its force ends.
+pub spec fn past_group(force_end: Int, group: Text?) -> Int {
+  if group is none { force_end } else { force_end + 2 }
+}
+
 // Whether a line's words give this standard, and say nothing more.
 pub spec fn gives_standard(words: [List<u8>], name: Str, standard: Standard) -> Bool {
   2 <= words.size <= 4
@@ -79,6 +90,7 @@ pub spec fn gives_load(words: [List<u8>], load: Load) -> Bool {
       and words[1] == name
       and words[2] == "weight"
       and gives_force(words[3], load.weight)
+      and load.group is none
       and gives_proportions(words[4..], load.proportions)
     :deck(bay, level) => words.size >= 6
       and words[0] == "deck"
@@ -87,14 +99,17 @@ pub spec fn gives_load(words: [List<u8>], load: Load) -> Bool {
       and parsed_int(words[3]) == level
       and words[4] == "load"
       and gives_force(words[5], load.weight)
-      and (words.size == 6 or gives_proportions(words[6..], load.proportions))
+      and gives_group(words[6..], load.group)
+      and (words.size == past_group(6, load.group)
+        or gives_proportions(words[past_group(6, load.group)..], load.proportions))
     :tie(level) => words.size >= 5
       and words[0] == "tie"
       and words[1] == "level"
       and parsed_int(words[2]) == level
       and words[3] == "load"
       and gives_force(words[4], load.weight)
-      and gives_proportions(words[5..], load.proportions)
+      and gives_group(words[5..], load.group)
+      and gives_proportions(words[past_group(5, load.group)..], load.proportions)
   }
 }
 
@@ -106,7 +121,7 @@ pub spec fn words_on(lines: [Str], line: Int) -> List<List<u8>> {
 // Whether a deck is shared exactly as this bay is, or else in proportions of its own that name only
 // standards under the bay.
 pub spec fn is_shared_within(words: [List<u8>], deck: Load, of_bay: Map<Text, Parts>) -> Bool {
-  if words.size == 6 { return identical(deck.proportions, of_bay) }
+  if words.size == past_group(6, deck.group) { return identical(deck.proportions, of_bay) }
   every standard, _ in deck.proportions { of_bay.has(standard) }
 }
 
@@ -133,6 +148,17 @@ pub spec fn are_bays_distinct(loads: [Load]) -> Bool {
     if load.source is :bay(name) {
       every earlier in loads[..at] {
         if earlier.source is :bay(other) { spelling.key(other) != spelling.key(name) }
+      }
+    }
+  }
+}
+
+// Whether no two groups' names differ but look the same.
+pub spec fn are_groups_distinct(loads: [Load]) -> Bool {
+  every load in loads {
+    every another in loads {
+      if load.group is some(name) and another.group is some(other) {
+        other == name or spelling.key(other) != spelling.key(name)
       }
     }
   }

@@ -70,6 +70,8 @@ test "a line that can't be read stops the check" with scenarios {
       == stopped("line 1: '-1N' is negative, and a load or a limit can't be")
     expect check("standard A:1")
       == stopped("line 1: 'A:1' has a colon, and a standard's name can't")
+    expect check("tie level 1 load 1N group A:1")
+      == stopped("line 1: 'A:1' has a colon, and a group's name can't")
     expect check("bay 1 weight 1N on A")
       == stopped("line 1: 'A' isn't a standard and its whole number of parts, like A1:3")
     expect check("tie level top load 1N")
@@ -101,6 +103,9 @@ test "a message shows a character that can't be seen in the layout" with scenari
       == stopped("line 1: standard A<U+00A0>limit<U+00A0>10N has no limit")
     expect check("{one_leg}tie level 1 load 1N on A\u{200b}:1")
       == stopped("line 3: this load is on standard A<U+200B>, which isn't in the layout")
+    expect check("tie level 1 load 1N group g\ntie level 2 load 1N group g\u{200b}") == stopped(
+      "line 2: group g<U+200B> looks the same as group g above, but is spelled differently"
+    )
   })
 }
 

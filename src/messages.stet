@@ -17,8 +17,10 @@ fn for_mistake(mistake: Mistake) -> Text {
     :negative_force(word) => "'{word}' is negative, and a load or a limit can't be"
     :bad_proportion(word) => "'{word}' isn't a standard and its whole number of parts, like A1:3"
     :bad_level(word) => "'{word}' isn't a level, which is a whole number"
-    :colon_in_name(name) => "'{name}' has a colon, and a standard's name can't"
-    :repeated_name(keyword, name) => "{keyword.name} {name} is given twice"
+    :colon_in_name(kind, name) => "'{name}' has a colon, and a {kind.name}'s name can't"
+    :repeated_name(kind, name) => "{kind.name} {name} is given twice"
+    :lookalike_group(name, earlier) =>
+      "group {name} looks the same as group {earlier} above, but is spelled differently"
     :unknown_bay(name) => "this deck is in bay {name}, which isn't given above it"
     :outside_bay(bay, standard) =>
       "this deck is on standard {standard}, which isn't under bay {bay}"

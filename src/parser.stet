@@ -11,6 +11,9 @@ pub table Keyword | example: Str {
   tie             | "tie level 2 load 400N on A1:1"
 }
 
+// The things that have names. Two of different kinds may share one.
+pub type Kind = standard | bay | group
+
 pub type Mistake =
   | control_character
   | unknown_keyword(Text)
@@ -19,8 +22,9 @@ pub type Mistake =
   | negative_force(Text)
   | bad_proportion(Text)
   | bad_level(Text)
-  | colon_in_name(Text)
-  | repeated_name(Keyword, Text)
+  | colon_in_name(Kind, Text)
+  | repeated_name(Kind, Text)
+  | lookalike_group(name: Text, earlier: Text)
   | unknown_bay(Text)
   | outside_bay(bay: Text, standard: Text)
 
@@ -38,6 +42,9 @@ type Draft {
   // The `spelling.key` of each name so far, for finding one that's given twice.
   standard_keys: Set<Text> = Set(),
   bay_keys: Set<Text> = Set(),
+
+  // Many loads may name a group, but they all have to spell it as the first one did.
+  groups_by_key: Map<Text, Text> = Map(),
 }
   // The table of bays has just what their own lines said.
   claim every name, proportions in @proportions_by_bay {
@@ -47,6 +54,9 @@ type Draft {
   }
   claim every load in @loads {
     if load.source is :bay(name) { @bay_keys.has(spelling.key(name)) }
+  }
+  claim every load in @loads {
+    if load.group is some(name) { @groups_by_key.get(spelling.key(name)) == name }
   }
   claim every name, _ in @standards { @standard_keys.has(spelling.key(name)) }
   claim grammar.are_standards_distinct(@standards)
@@ -78,9 +88,10 @@ pub fn parse(text: Str) -> Layout {
     every load in result.loads { grammar.follows_its_bay(text.lines(), load, result.loads) }
   }
 
-  // No leg or bay is split in two under names that look the same.
+  // No leg, bay or group is split in two under names that look the same.
   claim if succeeds { grammar.are_standards_distinct(result.standards) }
   claim if succeeds { grammar.are_bays_distinct(result.loads) }
+  claim if succeeds { grammar.are_groups_distinct(result.loads) }
 
   // No weight is lost in the reading, and none can be hidden in a comment by an unusual line break.
   claim if succeeds {
@@ -197,7 +208,7 @@ fn Draft.read_standard(edit self, line: Int, words: [Str]) {
   }
 
   name = words[0]
-  if name.has(':') { fail Mistake.colon_in_name(name) }
+  if name.has(':') { fail Mistake.colon_in_name(:standard, name) }
   if not @standard_keys.add(spelling.key(name)) { fail Mistake.repeated_name(:standard, name) }
   @standards[name] = Standard { line, limit }
 }
@@ -214,11 +225,12 @@ fn Draft.read_bay(edit self, line: Int, words: [Str]) {
 // A deck is shared as its bay is, unless it has proportions of its own.
 fn Draft.read_deck(edit self, line: Int, words: [Str]) {
   [bay, "level", level, "load", force, ..] = words else fail Mistake.malformed(:deck)
+  (group, rest) = @read_group(:deck, words[5..])
   of_bay = @proportions_by_bay.get(bay) else fail Mistake.unknown_bay(bay)
-  proportions = if words.size == 5 { of_bay } else { parse_proportions(:deck, words[5..]) }
+  proportions = if rest.is_empty() { of_bay } else { parse_proportions(:deck, rest) }
   refuse_standards_outside(bay, of_bay, proportions)
   source = Source.deck(bay, parse_level(level))
-  @loads.push(Load { line, source, weight: parse_force(force), proportions })
+  @loads.push(Load { line, source, weight: parse_force(force), group, proportions })
 }
 
 fn refuse_standards_outside(bay: Str, of_bay: Map<Text, Parts>, proportions: Map<Text, Parts>) {
@@ -233,7 +245,18 @@ fn Draft.read_tie(edit self, line: Int, words: [Str]) {
   ["level", level, "load", force, ..] = words else fail Mistake.malformed(:tie)
   source = Source.tie(parse_level(level))
   weight = parse_force(force)
-  @loads.push(Load { line, source, weight, proportions: parse_proportions(:tie, words[4..]) })
+  (group, rest) = @read_group(:tie, words[4..])
+  @loads.push(Load { line, source, weight, group, proportions: parse_proportions(:tie, rest) })
+}
+
+// Reads any `group lift1` from the start of the words, and returns it with the words that are left.
+fn Draft.read_group(edit self, keyword: Keyword, words: [Str]) -> (Text?, [Str]) {
+  if words.first() != "group" { return (none, words) }
+  name = words.get(1) else fail Mistake.malformed(keyword)
+  if name.has(':') { fail Mistake.colon_in_name(:group, name) }
+  earlier = @groups_by_key.get_or_insert(spelling.key(name), name)
+  if earlier != name { fail Mistake.lookalike_group(name, earlier) }
+  (name, words[2..])
 }
 
 fn parse_level(word: Str) -> Int { word.to_int() else fail Mistake.bad_level(word) }

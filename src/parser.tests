@@ -63,7 +63,7 @@ test "a negative force is refused" {
 test "a proportion is a name and a whole number" {
   word = each("A", "A:", ":1", "A:-1", "A:0.5", "A:1:2", "A:1,B:1", "A:9223372036854775808")
   expect mistake_in("bay west weight 1N on {word}") == :bad_proportion(word)
-  expect mistake_in("standard A:1 limit 1N") == :colon_in_name("A:1")
+  expect mistake_in("standard A:1 limit 1N") == :colon_in_name(:standard, "A:1")
 }
 
 test "a name can't be given twice" {
@@ -106,11 +106,26 @@ test "a standard or a bay is given twice exactly when the names look the same" (
   first: Typed,
   second: Typed,
 ) {
-  (keyword, rest) = each((Keyword.standard, "limit 1N"), (Keyword.bay, "weight 1N"))
-  mistake =
-    mistake_in("{keyword.name} {first.name()} {rest}\n{keyword.name} {second.name()} {rest}")
+  (kind, rest) = each((Kind.standard, "limit 1N"), (Kind.bay, "weight 1N"))
+  mistake = mistake_in("{kind.name} {first.name()} {rest}\n{kind.name} {second.name()} {rest}")
   if first.letter == second.letter {
-    expect mistake == :repeated_name(keyword, second.name())
+    expect mistake == :repeated_name(kind, second.name())
+  } else {
+    expect mistake is none
+  }
+}
+
+test "two groups are refused exactly when their names differ but look the same" (
+  first: Typed,
+  second: Typed,
+) {
+  mistake = mistake_in("""
+    bay west weight 1N on A:1
+    deck west level 1 load 1N group {first.name()}
+    tie level 1 load 1N group {second.name()} on A:1
+    """)
+  if first.letter == second.letter and first.name() != second.name() {
+    expect mistake == :lookalike_group(second.name(), first.name())
   } else {
     expect mistake is none
   }
@@ -155,4 +170,26 @@ test "reads a tie" {
   expect parse("tie level -1 load 0.4kN on A:2").loads
     == [Load { line: 1, source: :tie(-1), weight: 400, proportions }]
   expect mistake_in("tie level 1 load -400N on A:1") == :negative_force("-400N")
+}
+
+test "a deck or a tie may name a group, which other loads may share" {
+  loads = parse("""
+    bay west weight 1N on A:1 B:3
+    deck west level 1 load 2N group west
+    deck west level 2 load 2N group on on B:5
+    tie level 2 load 3N group west on A:2
+    deck west level 3 load 2N
+    """).loads
+  expect loads.map(load => load.group) == [none, "west", "on", "west", none]
+  expect loads.map(load => load.proportions.values()) == [[1, 3], [1, 3], [5], [2], [1, 3]]
+}
+
+test "a load has at most one group, straight after its force, and a bay has none" {
+  (keyword, start) = each((Keyword.deck, "deck west"), (Keyword.tie, "tie"))
+  load = "bay west weight 1N on A:1\n{start} level 1 load 1N"
+  expect mistake_in("{load} {each("group", "group on A:1", "group a group b", "group a b")}")
+    == :malformed(keyword)
+  expect mistake_in("{load} on A:1 group a") == :bad_proportion("group")
+  expect mistake_in("{load} group a:1 on A:1") == :colon_in_name(:group, "a:1")
+  expect mistake_in("bay west weight 1N group a on A:1") == :malformed(:bay)
 }
