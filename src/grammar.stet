@@ -1,7 +1,7 @@
 // What the lines of a layout file mean, for the parser's claims. None of this is run. It shares
 // only `spelling.key` with the parser, so that a slip anywhere else can't change both.
-import ./layout { Load, Standard }
-import ./shares { Force, Parts }
+import ./layout { Case, Load, Standard }
+import ./shares { Force, Parts, Percent }
 import ./spelling
 
 // The words of a line, up to any comment.
@@ -9,9 +9,11 @@ pub spec fn words_of(content: [u8]) -> List<List<u8>> { content.cut('#').0.word_
 
 pub spec fn is_standard_line(content: [u8]) -> Bool { words_of(content).first() == "standard" }
 
+pub spec fn is_case_line(content: [u8]) -> Bool { words_of(content).first() == "case" }
+
 // A line that says anything else is a load's. It's never one to skip.
 pub spec fn is_load_line(content: [u8]) -> Bool {
-  words_of(content).size > 0 and not is_standard_line(content)
+  words_of(content).size > 0 and not is_standard_line(content) and not is_case_line(content)
 }
 
 // The numbers of the lines that give standards, counting from 1.
@@ -24,6 +26,12 @@ pub spec fn standard_lines(lines: [Str]) -> List<Int> {
 pub spec fn load_lines(lines: [Str]) -> List<Int> {
   last = lines.last() else return []
   load_lines(lines[..lines.size - 1]) + if is_load_line(last) { [lines.size] } else { [] }
+}
+
+// The numbers of the lines that give cases.
+pub spec fn case_lines(lines: [Str]) -> List<Int> {
+  last = lines.last() else return []
+  case_lines(lines[..lines.size - 1]) + if is_case_line(last) { [lines.size] } else { [] }
 }
 
 // A millinewton is a thousandth of a newton, and a millionth of a kilonewton.
@@ -113,6 +121,31 @@ pub spec fn gives_load(words: [List<u8>], load: Load) -> Bool {
   }
 }
 
+// Whether a word such as lift1:50% gives this percentage to this group.
+pub spec fn gives_percentage(word: [u8], group: Str, percent: Int) -> Bool {
+  (before, some(amount)) = word.cut(':') else return false
+  before == group
+    and amount.ends_with("%")
+    and amount[..amount.size - 1].parse_digits(10) == percent
+    and 1 <= percent <= 1000
+}
+
+// Whether the end of a case's line gives just these percentages, one for each word.
+pub spec fn gives_percentages(words: [List<u8>], percentages: Map<Text, Percent>) -> Bool {
+  percentages.size == words.size and every at, entry in percentages.entry_list() {
+    gives_percentage(words[at], entry.key, entry.value)
+  }
+}
+
+// Whether a line's words give this case, and say nothing more.
+pub spec fn gives_case(words: [List<u8>], case: Case) -> Bool {
+  words.size >= 2
+    and words[0] == "case"
+    and words[1] == case.name
+    and not case.name.has(':')
+    and gives_percentages(words[2..], case.percentages)
+}
+
 // The words on a line of the file, counting from 1.
 pub spec fn words_on(lines: [Str], line: Int) -> List<List<u8>> {
   if 1 <= line <= lines.size { words_of(lines[line - 1]) } else { [] }
@@ -153,6 +186,13 @@ pub spec fn are_bays_distinct(loads: [Load]) -> Bool {
   }
 }
 
+// Whether no two cases' names look the same.
+pub spec fn are_cases_distinct(cases: [Case]) -> Bool {
+  every at, case in cases {
+    every earlier in cases[..at] { spelling.key(earlier.name) != spelling.key(case.name) }
+  }
+}
+
 // Whether no two groups' names differ but look the same.
 pub spec fn are_groups_distinct(loads: [Load]) -> Bool {
   every load in loads {
@@ -168,7 +208,7 @@ pub spec fn are_groups_distinct(loads: [Load]) -> Bool {
 pub spec fn weight_on(content: [u8]) -> Int {
   words = words_of(content)
   keyword = words.first() else return 0
-  if keyword == "standard" { return 0 }
+  if keyword == "standard" or keyword == "case" { return 0 }
   force =
     words.get(if keyword == "bay" { 3 } else if keyword == "tie" { 4 } else { 5 }) else return 0
   millinewtons_in(force) else 0

@@ -1,7 +1,7 @@
 // What a layout file says. Whether it's complete enough to check is decided in takedown.stet.
-import ./shares { Force, Parts }
+import ./shares { Force, Parts, Percent }
 
-// Both a Standard and a Load keep the number of the line that gave them, for messages.
+// A Standard, a Load and a Case each keep the number of the line that gave it, for messages.
 pub data Standard { line: Int, limit: Force? }
 
 // Levels count upward.
@@ -17,5 +17,9 @@ pub data Load {
   proportions: Map<Text, Parts>,
 }
 
-// The standards, by name, and the loads are both in the order of the file.
-pub data Layout { standards: Map<Text, Standard>, loads: List<Load> }
+// One arrangement of the loads: how much of each group counts, by the group's name. A group that
+// isn't listed is absent.
+pub data Case { line: Int, name: Text, percentages: Map<Text, Percent> }
+
+// The standards, by name, the loads and the cases are all in the order of the file.
+pub data Layout { standards: Map<Text, Standard>, loads: List<Load>, cases: List<Case> = [] }

@@ -61,7 +61,7 @@ test "a line that can't be read stops the check" with scenarios {
   with_tool(() => {
     expect check("\u{1b}[2J") == stopped("line 1: there's a control character in this line")
     expect check("leg A")
-      == stopped("line 1: 'leg' can't begin a line; use one of: standard, bay, deck, tie")
+      == stopped("line 1: 'leg' can't begin a line; use one of: standard, bay, deck, tie, case")
     expect check("standard A 1N") == stopped("line 1: expected a line like: standard A1 limit 12kN")
     expect check("standard A limit 12") == stopped(
       "line 1: '12' isn't a force like 1800N or 1.8kN, in steps of 0.001N and at most 9e15N"
@@ -74,6 +74,13 @@ test "a line that can't be read stops the check" with scenarios {
       == stopped("line 1: 'A:1' has a colon, and a group's name can't")
     expect check("bay 1 weight 1N on A")
       == stopped("line 1: 'A' isn't a standard and its whole number of parts, like A1:3")
+    expect check("case") == stopped("line 1: expected a line like: case top lift2:100% lift1:50%")
+    expect check("case g:100%") == stopped("line 1: 'g:100%' has a colon, and a case's name can't")
+    expect check("case top g:100") == stopped(
+      "line 1: 'g:100' isn't a group and its whole percentage from 1% to 1000%, like lift1:50%"
+    )
+    expect check("case top g:100% g:50%") == stopped("line 1: group g is given twice")
+    expect check("case top\ncase top") == stopped("line 2: case top is given twice")
     expect check("tie level top load 1N")
       == stopped("line 1: 'top' isn't a level, which is a whole number")
     expect check("{one_leg}{one_leg}") == stopped("line 3: standard A is given twice")
@@ -97,7 +104,7 @@ test "a message shows a character that can't be seen in the layout" with scenari
   with_tool(() => {
     // This is what comes of joining two files that each begin with a byte-order mark.
     expect check("\u{feff}{one_leg}\u{feff}standard B limit 1N") == stopped(
-      "line 3: '<U+FEFF>standard' can't begin a line; use one of: standard, bay, deck, tie"
+      "line 3: '<U+FEFF>standard' can't begin a line; use one of: standard, bay, deck, tie, case"
     )
     expect check("standard A\u{a0}limit\u{a0}10N")
       == stopped("line 1: standard A<U+00A0>limit<U+00A0>10N has no limit")
@@ -194,7 +201,7 @@ test "every row of the report, and the exit code, match a simple model" (scaffol
 
 // A line that stops the check wherever it's put, and what's said about it.
 table Flaw    | line: Str                          | message: Str {
-  misspelled  | "Tie level 1 load 1N on A0:1"      | "'Tie' can't begin a line; use one of: standard, bay, deck, tie"
+  misspelled  | "Tie level 1 load 1N on A0:1"      | "'Tie' can't begin a line; use one of: standard, bay, deck, tie, case"
   no_bay      | "deck 3 level 1 load 1N"           | "this deck is in bay 3, which isn't given above it"
   no_limit    | "standard C0"                      | "standard C0 has no limit"
   no_parts    | "tie level 1 load 1N on A0:0"      | "this load has no standard under it"

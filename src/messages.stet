@@ -16,6 +16,8 @@ fn for_mistake(mistake: Mistake) -> Text {
       "'{word}' isn't a force like 1800N or 1.8kN, in steps of 0.001N and at most 9e15N"
     :negative_force(word) => "'{word}' is negative, and a load or a limit can't be"
     :bad_proportion(word) => "'{word}' isn't a standard and its whole number of parts, like A1:3"
+    :bad_percentage(word) =>
+      "'{word}' isn't a group and its whole percentage from 1% to 1000%, like lift1:50%"
     :bad_level(word) => "'{word}' isn't a level, which is a whole number"
     :colon_in_name(kind, name) => "'{name}' has a colon, and a {kind.name}'s name can't"
     :repeated_name(kind, name) => "{kind.name} {name} is given twice"

@@ -1,7 +1,7 @@
-// Reads a layout file, in which each line gives one standard or one load.
+// Reads a layout file, in which each line gives one standard, one load or one case.
 import ./grammar
-import ./layout { Layout, Load, Source, Standard }
-import ./shares { Force, Newtons, Parts }
+import ./layout { Case, Layout, Load, Source, Standard }
+import ./shares { Force, Newtons, Parts, Percent }
 import ./spelling
 
 pub table Keyword | example: Str {
@@ -9,10 +9,11 @@ pub table Keyword | example: Str {
   bay             | "bay west weight 1.8kN on A1:1 A2:1 B1:1 B2:1"
   deck            | "deck west level 2 load 3kN"
   tie             | "tie level 2 load 400N on A1:1"
+  case            | "case top lift2:100% lift1:50%"
 }
 
 // The things that have names. Two of different kinds may share one.
-pub type Kind = standard | bay | group
+pub type Kind = standard | bay | case | group
 
 pub type Mistake =
   | control_character
@@ -21,6 +22,7 @@ pub type Mistake =
   | bad_force(Text)
   | negative_force(Text)
   | bad_proportion(Text)
+  | bad_percentage(Text)
   | bad_level(Text)
   | colon_in_name(Kind, Text)
   | repeated_name(Kind, Text)
@@ -37,11 +39,13 @@ type Kilonewtons = Decimal(6)
 type Draft {
   standards: Map<Text, Standard> = Map(),
   loads: List<Load> = [],
+  cases: List<Case> = [],
   proportions_by_bay: Map<Text, Map<Text, Parts>> = Map(),
 
   // The `spelling.key` of each name so far, for finding one that's given twice.
   standard_keys: Set<Text> = Set(),
   bay_keys: Set<Text> = Set(),
+  case_keys: Set<Text> = Set(),
 
   // Many loads may name a group, but they all have to spell it as the first one did.
   groups_by_key: Map<Text, Text> = Map(),
@@ -59,15 +63,18 @@ type Draft {
     if load.group is some(name) { @groups_by_key.get(spelling.key(name)) == name }
   }
   claim every name, _ in @standards { @standard_keys.has(spelling.key(name)) }
+  claim every case in @cases { @case_keys.has(spelling.key(case.name)) }
+  claim grammar.are_cases_distinct(@cases)
   claim grammar.are_standards_distinct(@standards)
   claim grammar.are_bays_distinct(@loads)
 
 pub fn parse(text: Str) -> Layout {
-  // Each line that isn't blank or a comment becomes exactly one standard or one load, in the file's
-  // order, and there are no others.
+  // Each line that isn't blank or a comment becomes exactly one standard, load or case, in the
+  // file's order, and there are no others.
   claim if succeeds {
     result.standards.values().map(standard => standard.line) == grammar.standard_lines(text.lines())
       and result.loads.map(load => load.line) == grammar.load_lines(text.lines())
+      and result.cases.map(case => case.line) == grammar.case_lines(text.lines())
   }
 
   // Each of them is just what its line says.
@@ -83,14 +90,21 @@ pub fn parse(text: Str) -> Layout {
     }
   }
 
+  claim if succeeds {
+    every case in result.cases {
+      grammar.gives_case(grammar.words_on(text.lines(), case.line), case)
+    }
+  }
+
   // A deck without proportions takes its bay's, and one with its own stays on its bay's standards.
   claim if succeeds {
     every load in result.loads { grammar.follows_its_bay(text.lines(), load, result.loads) }
   }
 
-  // No leg, bay or group is split in two under names that look the same.
+  // No leg, bay, case or group is split in two under names that look the same.
   claim if succeeds { grammar.are_standards_distinct(result.standards) }
   claim if succeeds { grammar.are_bays_distinct(result.loads) }
+  claim if succeeds { grammar.are_cases_distinct(result.cases) }
   claim if succeeds { grammar.are_groups_distinct(result.loads) }
 
   // No weight is lost in the reading, and none can be hidden in a comment by an unusual line break.
@@ -108,12 +122,17 @@ pub fn parse(text: Str) -> Layout {
     invariant draft.standards.values().map(standard => standard.line)
       == grammar.standard_lines(lines[..at])
     invariant draft.loads.map(load => load.line) == grammar.load_lines(lines[..at])
+    invariant draft.cases.map(case => case.line) == grammar.case_lines(lines[..at])
     invariant every name, standard in draft.standards {
       grammar.gives_standard(grammar.words_on(lines, standard.line), name, standard)
     }
 
     invariant every load in draft.loads {
       grammar.gives_load(grammar.words_on(lines, load.line), load)
+    }
+
+    invariant every case in draft.cases {
+      grammar.gives_case(grammar.words_on(lines, case.line), case)
     }
 
     invariant every load in draft.loads {
@@ -127,7 +146,7 @@ pub fn parse(text: Str) -> Layout {
     draft.read_line(line, content) catch mistake { fail BadLine { line, mistake } }
   }
 
-  Layout { standards: draft.standards, loads: draft.loads }
+  Layout { standards: draft.standards, loads: draft.loads, cases: draft.cases }
 }
 
 // Its claims are those of `parse`, for one line.
@@ -160,6 +179,17 @@ fn Draft.read_line(edit self, line: Int, content: Str) {
         and grammar.gives_load(grammar.words_of(content), load))
   }
 
+  claim if succeeds {
+    if grammar.is_case_line(content) {
+      @cases.last() is some(case)
+        and identical(@cases, old @cases + [case])
+        and case.line == line
+        and grammar.gives_case(grammar.words_of(content), case)
+    } else {
+      identical(@cases, old @cases)
+    }
+  }
+
   claim if succeeds
       and @loads.size > (old @loads).size
       and @loads.last() is some(deck)
@@ -185,6 +215,7 @@ fn Draft.read_line(edit self, line: Int, content: Str) {
     :bay => @read_bay(line, words[1..])
     :deck => @read_deck(line, words[1..])
     :tie => @read_tie(line, words[1..])
+    :case => @read_case(line, words[1..])
   }
 }
 
@@ -259,6 +290,13 @@ fn Draft.read_group(edit self, keyword: Keyword, words: [Str]) -> (Text?, [Str])
   (name, words[2..])
 }
 
+fn Draft.read_case(edit self, line: Int, words: [Str]) {
+  name = words.first() else fail Mistake.malformed(:case)
+  if name.has(':') { fail Mistake.colon_in_name(:case, name) }
+  if not @case_keys.add(spelling.key(name)) { fail Mistake.repeated_name(:case, name) }
+  @cases.push(Case { line, name, percentages: parse_percentages(words[1..]) })
+}
+
 fn parse_level(word: Str) -> Int { word.to_int() else fail Mistake.bad_level(word) }
 
 // Reads 1800N or 1.8kN. There's no default unit, since a wrong guess is out by a thousand times.
@@ -297,4 +335,25 @@ fn parse_proportions(keyword: Keyword, words: [Str]) -> Map<Text, Parts> {
   }
 
   proportions
+}
+
+// Reads the end of a case's line, which is either nothing or like `lift2:100% lift1:50%`.
+fn parse_percentages(words: [Str]) -> Map<Text, Percent> {
+  claim if succeeds { grammar.gives_percentages(words, result) }
+
+  var percentages = Map<Text, Percent>()
+  for word in words {
+    (group, some(amount)) = word.cut(':') else fail Mistake.bad_percentage(word)
+    percent = parse_percent(amount) else fail Mistake.bad_percentage(word)
+    if group.is_empty() { fail Mistake.bad_percentage(word) }
+    if percentages.has(group) { fail Mistake.repeated_name(:group, group) }
+    percentages[group] = percent
+  }
+
+  percentages
+}
+
+fn parse_percent(amount: Str) -> Percent? {
+  digits = try amount.strip_suffix("%")
+  Percent.of(try digits.parse_digits(10))
 }

@@ -102,11 +102,11 @@ fn Typed.name(self) -> Text {
   "{@before.text}{first}{@within.text}{rest}2{@after.text}"
 }
 
-test "a standard or a bay is given twice exactly when the names look the same" (
+test "a standard, a bay or a case is given twice exactly when the names look the same" (
   first: Typed,
   second: Typed,
 ) {
-  (kind, rest) = each((Kind.standard, "limit 1N"), (Kind.bay, "weight 1N"))
+  (kind, rest) = each((Kind.standard, "limit 1N"), (Kind.bay, "weight 1N"), (Kind.case, ""))
   mistake = mistake_in("{kind.name} {first.name()} {rest}\n{kind.name} {second.name()} {rest}")
   if first.letter == second.letter {
     expect mistake == :repeated_name(kind, second.name())
@@ -192,4 +192,47 @@ test "a load has at most one group, straight after its force, and a bay has none
   expect mistake_in("{load} on A:1 group a") == :bad_proportion("group")
   expect mistake_in("{load} group a:1 on A:1") == :colon_in_name(:group, "a:1")
   expect mistake_in("bay west weight 1N group a on A:1") == :malformed(:bay)
+}
+
+test "reads cases, wherever they are" {
+  cases = parse("case top g:1000% h:1% i:050%\nstandard A limit 1N\ncase idle").cases
+  percentages: Map<Text, Percent> = Map.of_pairs([("g", 1000), ("h", 1), ("i", 50)])
+  expect cases == [
+    Case { line: 1, name: "top", percentages },
+    Case { line: 3, name: "idle", percentages: Map() },
+  ]
+}
+
+test "a percentage is a whole number from 1 to 1000, with its percent sign" {
+  amount = each(
+    "",
+    "%",
+    "100",
+    "0%",
+    "1001%",
+    "-5%",
+    "+5%",
+    "50.0%",
+    "5e1%",
+    "5%%",
+    "%5",
+    "h:5%",
+    "9223372036854775808%",
+  )
+  expect mistake_in("case top g:{amount}") == :bad_percentage("g:{amount}")
+}
+
+test "a case's percentage needs its group, and a group its percentage" {
+  word = each("g", "100%", ":100%", "g:100%,h:100%")
+  expect mistake_in("case top {word}") == :bad_percentage(word)
+}
+
+test "a case, a group, a bay and a standard may share a name" {
+  expect mistake_in("""
+    case A A:100%
+    standard A limit 1N
+    bay A weight 1N on A:1
+    deck A level 1 load 1N group A
+    """)
+    is none
 }
