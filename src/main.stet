@@ -4,6 +4,7 @@
 import cli
 import io
 import system
+import ./cases
 import ./grammar
 import ./messages
 import ./parser
@@ -32,7 +33,7 @@ fn check_file(file: cli.FileOrDash) -> Map<Text, takedown.Leg> {
   claim if succeeds {
     any io.Reader.read_all(_, _) returned contents {
       any parser.parse(text) returned layout {
-        text.bytes == contents and any takedown.take_down(given) returned legs {
+        text.bytes == contents and any cases.check(given) returned legs {
           identical(given, layout) and identical(legs, result)
         }
       }
@@ -48,7 +49,7 @@ fn check_file(file: cli.FileOrDash) -> Map<Text, takedown.Leg> {
 
   contents = io.reader_or_stdin(file.path()).read_all()
   text = contents.utf8() else fail NotUtf8 {}
-  takedown.take_down(parser.parse(text))
+  cases.check(parser.parse(text))
 }
 
 fn report_error(exit_code: u8, message: Str) -> u8 {
@@ -81,6 +82,7 @@ fn main() -> u8 {
       NotUtf8(_) => "the layout isn't UTF-8 text"
       parser.BadLine(bad) => messages.for_bad_line(bad)
       takedown.Gap(gap) => messages.for_gap(gap)
+      cases.Mismatch(mismatch) => messages.for_mismatch(mismatch)
     }
 
     return report_error(exit_stopped, message)

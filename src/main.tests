@@ -151,6 +151,28 @@ test "a deck or a tie with no standard under it stops the check" with scenarios 
   })
 }
 
+test "groups and cases that don't fit together stop the check" with scenarios {
+  storm = "standard A1 limit 10kN\ntie level 1 load 3kN group storm on A1:1\n"
+  with_tool(() => {
+    expect check(storm) == stopped("line 2: no case counts group storm at 100% or more")
+    expect check("{storm}case gale storm:100%\ncase worse strom:150%")
+      == stopped("line 4: this case lists group strom, which no load has")
+  })
+}
+
+test "a gap stops the check whichever cases its load is in" with scenarios {
+  cases = each("", "case idle", "case idle\ncase gale storm:100%")
+  with_tool(() => {
+    unsupported = stopped("line 3: this load has no standard under it")
+    expect check("{one_leg}tie level 1 load 1N group storm\n{cases}") == unsupported
+    expect check("{one_leg}deck west level 1 load 1N group storm on\n{cases}") == unsupported
+    expect check("{one_leg}tie level 1 load 1N group storm on B:1\n{cases}")
+      == stopped("line 3: this load is on standard B, which isn't in the layout")
+    expect check("{one_leg}deck west level 1 load 1N group storm on B:1\n{cases}")
+      == stopped("line 3: this deck is on standard B, which isn't under bay west")
+  })
+}
+
 test "a file that can't be read stops the check" with scenarios {
   with_tool(() => {
     expect run_command("x") == stopped("\"x\": no such file or folder")

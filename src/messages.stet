@@ -1,4 +1,5 @@
 // Says why a check was stopped, and what to write instead.
+import ./cases { Mismatch }
 import ./parser { BadLine, Keyword, Mistake }
 import ./takedown { Gap }
 
@@ -36,5 +37,12 @@ pub fn for_gap(gap: Gap) -> Text {
     :unsupported_load(line) => "line {line}: this load has no standard under it"
     :unknown_standard(line, name) =>
       "line {line}: this load is on standard {name}, which isn't in the layout"
+  }
+}
+
+pub fn for_mismatch(mismatch: Mismatch) -> Text {
+  match mismatch {
+    :unknown_group(line, group) => "line {line}: this case lists group {group}, which no load has"
+    :never_in_full(line, group) => "line {line}: no case counts group {group} at 100% or more"
   }
 }

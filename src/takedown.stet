@@ -26,7 +26,7 @@ spec fn is_supported(load: Load, layout: Layout) -> Bool {
     and every name, _ in load.proportions { layout.standards.has(name) }
 }
 
-spec fn is_complete(layout: Layout) -> Bool {
+pub spec fn is_complete(layout: Layout) -> Bool {
   layout.standards.size > 0
     and (every _, standard in layout.standards { standard.limit is not none })
     and (every load in layout.loads { is_supported(load, layout) })
