@@ -1,10 +1,17 @@
 // Load cases: each counts some groups of loads at its own percentages, and leaves the rest out.
 import ./layout { Case, Layout, Load }
 import ./shares { Percent, in_full }
-import ./takedown { Leg, is_complete, take_down }
+import ./takedown { Leg, is_complete, percent_in, take_down }
 
 // Why a layout's groups and its cases don't fit together.
 pub type Mismatch = unknown_group(line: Int, group: Text) | never_in_full(line: Int, group: Text)
+
+// The legs that are over their limits in one case, in the standards' order.
+pub data Outcome { case: Text, overloaded: List<Text> }
+
+// Each standard's leg in its worst case, by name, and each case's outcome, both in the layout's
+// order. If there are no cases, the legs are under every load in full.
+pub data Findings { legs: Map<Text, Leg>, cases: List<Outcome> }
 
 // For each group, its percentage in each case that lists it, by the case's position.
 type Listings = Map<Text, Map<Int, Percent>>
@@ -25,21 +32,50 @@ spec fn are_loads_counted(layout: Layout) -> Bool {
   }
 }
 
-// How much of a load in this group counts in a case. It's 0 if the load is absent.
-spec fn percent_in(case: Case, group: Text?) -> Int {
-  name = group else return 100
-  case.percentages.get(name) else 0
-}
-
-// Returns each standard's leg, by name and in the layout's order.
-pub fn check(layout: Layout) -> Map<Text, Leg> {
+pub fn check(layout: Layout) -> Findings {
   claim succeeds == (is_complete(layout) and are_groups_known(layout) and are_loads_counted(layout))
 
   // This takes every load, so a gap stops the check whichever cases the load is in.
   legs = take_down(layout)
   refuse_unknown_groups(layout)
-  refuse_loads_never_in_full(layout.loads, listings_of(layout.cases))
-  legs
+  listings = listings_of(layout.cases)
+  refuse_loads_never_in_full(layout.loads, listings)
+  if layout.cases.is_empty() { return Findings { legs, cases: [] } }
+
+  var worst_legs = Map<Text, Leg>()
+  var outcomes = layout.cases.map(case => Outcome { case: case.name, overloaded: [] })
+  for name, leg in legs {
+    totals = totals_by_case(leg, layout.cases, listings)
+    for at, total in totals {
+      if not leg.can_carry(total) { outcomes[at].overloaded.push(name) }
+    }
+
+    worst_legs[name] = leg.in_case(layout.cases[first_highest(totals)])
+  }
+
+  Findings { legs: worst_legs, cases: outcomes }
+}
+
+// Given a leg under every load in full, returns its total in each case. A share is worked out only
+// for the cases that list its group, since a large layout has many cases that each list few groups.
+fn totals_by_case(leg: Leg, cases: [Case], listings: Listings) -> List<i128> {
+  var in_every_case: i128 = 0
+  var from_groups = List.filled(cases.size, i128(0))
+  for share in leg.shares {
+    if share.group is none {
+      in_every_case += share.newtons
+    } else if share.group is some(group) and listings.get(group) is some(listing) {
+      for at, percent in listing { from_groups[at] += share.newtons_at(percent) }
+    }
+  }
+
+  from_groups.map(newtons => in_every_case + newtons)
+}
+
+fn first_highest(totals: [i128]) -> Int {
+  require not totals.is_empty()
+
+  totals.find_max_by(total => total) else panic("there's a total for each case")
 }
 
 fn refuse_unknown_groups(layout: Layout) {

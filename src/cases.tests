@@ -2,7 +2,7 @@ import ./parser
 
 const one_bay = "standard A limit 10kN\nbay west weight 1kN on A:1\n"
 
-fn check_with(lines: Str) -> Map<Text, Leg> { check(parser.parse("{one_bay}{lines}")) }
+fn check_with(lines: Str) -> Findings { check(parser.parse("{one_bay}{lines}")) }
 
 test "a group that's never counted in full stops the check, at its first load" {
   loads = """
@@ -16,7 +16,7 @@ test "a group that's never counted in full stops the check, at its first load" {
     "case a lift1:50% lift2:1000%\ncase b lift1:50%",
   )
   expect check_with("{loads}\n{cases}") fails Mismatch.never_in_full(4, "lift1")
-  expect check_with("{loads}\n{cases}\ncase low lift1:100%").size == 1
+  expect check_with("{loads}\n{cases}\ncase low lift1:100%").legs.keys() == ["A"]
 }
 
 test "a group stops the check if there are no cases, even if it weighs nothing" {
@@ -30,4 +30,53 @@ test "a case can't list a group that no load has" {
   expect check_with(
     "tie level 1 load 3kN group storm on A:1\ncase gale {group}:150%"
   ) fails Mismatch.unknown_group(4, group)
+}
+
+test "a case counts ungrouped loads in full, its groups at their percentages, and no others" {
+  leg = check_with("""
+    deck west level 1 load 300N
+    deck west level 1 load 3kN group lift1
+    deck west level 2 load 3kN group lift2
+    deck west level 3 load 3kN group lift3
+    case low lift1:100% lift2:100%
+    case top lift3:200% lift2:50%
+    """).legs["A"]
+  expect leg.case == "top" and leg.total == 8800
+  expect leg.shares.map(share => (share.line, share.percent, share.newtons))
+    == [(2, 100, 1000), (3, 100, 300), (5, 50, 1500), (6, 200, 6000)]
+}
+
+test "the worst case goes by rounded totals, and is the first of several that tie" {
+  // Exactly, these are 1.5 N, 0.2 N and 2 N. Rounded, each is 2 N.
+  loads = """
+    tie level 1 load 1.5N group one on A:1
+    tie level 1 load 0.1N group two on A:1
+    tie level 1 load 0.1N group two on A:1
+    tie level 1 load 2N group three on A:1
+    """
+  (first, second, third) =
+    each(("one", "two", "three"), ("two", "three", "one"), ("three", "one", "two"))
+  cases = [first, second, third].map(group => "case {group} {group}:100%").join("\n")
+  leg = check_with("{loads}\ncase idle\n{cases}").legs["A"]
+  expect leg.case == first and leg.total == 1002
+}
+
+test "a case names every leg that it overloads, even one that has a worse case" {
+  findings = check_with("""
+    standard 0 limit 999.999N
+    tie level 1 load 18kN group storm on 0:1 A:1
+    tie level 1 load 1kN group gust on 0:1
+    case gale storm:101%
+    case wind storm:100%
+    case breeze gust:100%
+    case idle
+    """)
+  expect findings.cases.map(outcome => outcome.overloaded.join(" ")) == ["A 0", "0", "0", ""]
+  expect findings.legs.map((_, leg) => leg.case) == ["gale", "gale"]
+}
+
+test "a case's total may be larger than any one number" {
+  heaviest = "tie level 1 load 9223372036854775.807N group g on A:{Int.max_value()}\n"
+  expect check_with("{heaviest.repeat(200)}case most g:1000%").legs["A"].total
+    == i128(92_233_720_368_547_759) * 200 + 1000
 }

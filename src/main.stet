@@ -34,7 +34,7 @@ fn check_file(file: cli.FileOrDash) -> Map<Text, takedown.Leg> {
     any io.Reader.read_all(_, _) returned contents {
       any parser.parse(text) returned layout {
         text.bytes == contents and any cases.check(given) returned legs {
-          identical(given, layout) and identical(legs, result)
+          identical(given, layout) and identical(legs.legs, result)
         }
       }
     }
@@ -49,7 +49,7 @@ fn check_file(file: cli.FileOrDash) -> Map<Text, takedown.Leg> {
 
   contents = io.reader_or_stdin(file.path()).read_all()
   text = contents.utf8() else fail NotUtf8 {}
-  cases.check(parser.parse(text))
+  cases.check(parser.parse(text)).legs
 }
 
 fn report_error(exit_code: u8, message: Str) -> u8 {

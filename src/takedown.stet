@@ -1,12 +1,24 @@
 // The load takedown: shares each load among its standards, and adds up what each leg carries.
-import ./layout { Layout, Load, Source }
-import ./shares { Force, Parts, in_full, rounded_share, share_of }
+import ./layout { Case, Layout, Load, Source }
+import ./shares { Force, Parts, Percent, in_full, rounded_share, share_of }
 
-// What one leg takes of one load: `parts` out of `whole` of its weight, which is `newtons`.
-pub data Share { line: Int, source: Source, weight: Force, parts: Parts, whole: i128, newtons: Int }
+// What one leg takes of one load: `parts` out of `whole` of `percent` of its weight, which is
+// `newtons`.
+pub data Share {
+  line: Int,
+  source: Source,
+  weight: Force,
+  group: Text?,
+  percent: Percent,
+  parts: Parts,
+  whole: i128,
+  newtons: Int,
+} where whole > 0 and parts <= whole
 
+// What a standard carries in the named case, or without one, under every load in full.
 pub type Leg {
   pub readonly limit: Force,
+  pub readonly case: Text? = none,
   pub readonly shares: List<Share>,
   pub readonly total: i128,
 }
@@ -32,39 +44,48 @@ pub spec fn is_complete(layout: Layout) -> Bool {
     and (every load in layout.loads { is_supported(load, layout) })
 }
 
-// The newtons that a load puts on the named standard.
-spec fn share_on(load: Load, name: Str) -> Int {
-  parts = load.proportions.get(name) else return 0
-  rounded_share(load.weight, 100, parts, load.proportions.values().sum())
+// How much of a load in this group counts in a case. It's 0 if the load is absent.
+pub spec fn percent_in(case: Case, group: Text?) -> Int {
+  name = group else return 100
+  case.percentages.get(name) else 0
 }
 
-// Whether a share is the named standard's share of this load, and says so in every field.
-spec fn is_share_of(share: Share, load: Load, name: Str) -> Bool {
+// The newtons that a percentage of a load puts on the named standard.
+pub spec fn share_on(load: Load, percent: Int, name: Str) -> Int {
+  parts = load.proportions.get(name) else return 0
+  rounded_share(load.weight, percent, parts, load.proportions.values().sum())
+}
+
+// Whether a share is the named standard's share of a percentage of this load, and says so in every
+// field.
+pub spec fn is_share_of(share: Share, load: Load, percent: Int, name: Str) -> Bool {
   share.line == load.line
     and share.source == load.source
     and share.weight == load.weight
+    and share.group == load.group
+    and share.percent == percent
     and load.proportions.get(name) == share.parts
     and share.whole == load.proportions.values().sum()
-    and share.newtons == share_on(load, name)
+    and share.newtons == share_on(load, percent, name)
 }
 
 // Whether there's one share for each load that names the standard, in their order, and no other.
-spec fn are_shares_of(shares: [Share], loads: [Load], name: Str) -> Bool {
+pub spec fn are_shares_of(shares: [Share], loads: [Load], name: Str) -> Bool {
   bearing = loads.filter(load => load.proportions.has(name))
   shares.size == bearing.size
-    and every at, share in shares { is_share_of(share, bearing[at], name) }
+    and every at, share in shares { is_share_of(share, bearing[at], 100, name) }
 }
 
 // Whether a leg has gained its share of a load that names it, and is otherwise as it was.
 spec fn has_taken(after: [Share], before: [Share], load: Load, name: Str) -> Bool {
   if not load.proportions.has(name) { return after == before }
-  after.last() is some(share) and after == before + [share] and is_share_of(share, load, name)
+  after.last() is some(share) and after == before + [share] and is_share_of(share, load, 100, name)
 }
 
 // The newtons on all of the legs together.
 pub spec fn carried(legs: Map<Text, Leg>) -> Int { legs.values().sum(leg => leg.total) }
 
-// Returns each standard's leg, by name and in the layout's order.
+// Returns each standard's leg under every load in full, by name and in the layout's order.
 pub fn take_down(layout: Layout) -> Map<Text, Leg> {
   claim succeeds == is_complete(layout)
 
@@ -79,7 +100,9 @@ pub fn take_down(layout: Layout) -> Map<Text, Leg> {
 
   // A leg's total is its share of every load.
   claim if succeeds {
-    every name, leg in result { leg.total == layout.loads.sum(load => share_on(load, name)) }
+    every name, leg in result {
+      leg.total == layout.loads.sum(load => share_on(load, 100, name))
+    }
   }
 
   // The shares that are kept for the report are those same ones.
@@ -101,7 +124,7 @@ pub fn take_down(layout: Layout) -> Map<Text, Leg> {
 
     // Each leg has taken its share of the loads so far, and nothing else.
     invariant every name, leg in legs {
-      leg.total == layout.loads[..at].sum(done => share_on(done, name))
+      leg.total == layout.loads[..at].sum(done => share_on(done, 100, name))
     }
 
     invariant every name, leg in legs { are_shares_of(leg.shares, layout.loads[..at], name) }
@@ -150,7 +173,9 @@ fn share_out(load: Load, edit legs: Map<Text, Leg>) {
   claim every name: Text { legs.has(name) == (old legs).has(name) }
   claim every name, leg in legs { leg.limit == (old legs)[name].limit }
   claim if succeeds {
-    every name, leg in legs { leg.total == (old legs)[name].total + share_on(load, name) }
+    every name, leg in legs {
+      leg.total == (old legs)[name].total + share_on(load, 100, name)
+    }
   }
 
   claim legs.keys() == (old legs).keys()
@@ -173,7 +198,7 @@ fn share_out(load: Load, edit legs: Map<Text, Leg>) {
     invariant every other: Text { legs.has(other) == (old legs).has(other) }
     invariant every other, leg in legs {
       leg.total
-        == (old legs)[other].total + if _rest.has(other) { 0 } else { share_on(load, other) }
+        == (old legs)[other].total + if _rest.has(other) { 0 } else { share_on(load, 100, other) }
     }
 
     invariant every other, leg in legs {
@@ -196,6 +221,8 @@ fn share_out(load: Load, edit legs: Map<Text, Leg>) {
       line: load.line,
       source: load.source,
       weight: load.weight,
+      group: load.group,
+      percent: in_full,
       parts,
       whole,
       newtons,
@@ -216,10 +243,37 @@ fn Leg.add(edit self, take share: Share) {
   @shares.push(share)
 }
 
+// Returns what this share would come to at another percentage of its load.
+pub fn Share.newtons_at(self, percent: Percent) -> Int {
+  share_of(@weight, percent, @parts, @whole)
+}
+
+// Given a leg under every load in full, returns the same leg in one case.
+pub fn Leg.in_case(self, case: Case) -> Leg {
+  var leg = Leg { limit: @limit, case: case.name, shares: [], total: 0 }
+  for share in @shares {
+    percent = if share.group is some(group) {
+      case.percentages.get(group) else continue
+    } else {
+      in_full
+    }
+
+    leg.add(Share { ..share, percent, newtons: share.newtons_at(percent) })
+  }
+
+  leg
+}
+
+pub fn Leg.can_carry(self, newtons: i128) -> Bool {
+  claim result == (newtons * 1000 <= @limit.units)
+
+  newtons <= @limit.to_int(:floor)
+}
+
 pub fn Leg.passes(self) -> Bool {
   claim result == (@total * 1000 <= @limit.units)
 
-  @excess() <= 0
+  @can_carry(@total)
 }
 
 // Returns how far the total is above the limit, rounded up to a whole newton.
