@@ -28,13 +28,13 @@ const exit_report_lost: u8 = 3
 
 type NotUtf8 {}
 
-fn check_file(file: cli.FileOrDash) -> Map<Text, takedown.Leg> {
-  // The legs are those of the text that was read.
+fn check_file(file: cli.FileOrDash) -> cases.Findings {
+  // The findings are those of the text that was read.
   claim if succeeds {
     any io.Reader.read_all(_, _) returned contents {
       any parser.parse(text) returned layout {
-        text.bytes == contents and any cases.check(given) returned legs {
-          identical(given, layout) and identical(legs.legs, result)
+        text.bytes == contents and any cases.check(given) returned findings {
+          identical(given, layout) and identical(findings, result)
         }
       }
     }
@@ -43,13 +43,13 @@ fn check_file(file: cli.FileOrDash) -> Map<Text, takedown.Leg> {
   // No weight goes missing between the file and the legs.
   claim if succeeds {
     every parser.parse(text) returned _ {
-      takedown.carried(result) * 1000 >= grammar.weight_in(text.lines())
+      takedown.carried(result.legs) * 1000 >= grammar.weight_in(text.lines())
     }
   }
 
   contents = io.reader_or_stdin(file.path()).read_all()
   text = contents.utf8() else fail NotUtf8 {}
-  cases.check(parser.parse(text)).legs
+  cases.check(parser.parse(text))
 }
 
 fn report_error(exit_code: u8, message: Str) -> u8 {
@@ -60,12 +60,12 @@ fn main() -> u8 {
   // The numbers here are the README's. Once there are totals, the report on them is all that's
   // printed and the exit code is their verdict, unless the report couldn't be written.
   claim check_file.calls.size <= 1
-  claim every check_file(_) returned legs {
+  claim every check_file(_) returned findings {
     if io.with_stdout failed _ {
       result == 3
     } else {
-      result == (if takedown.all_within_limits(legs) { 0 } else { 1 })
-        and io.printed() == report.render(legs).bytes
+      result == (if takedown.all_within_limits(findings.legs) { 0 } else { 1 })
+        and io.printed() == report.render(findings).bytes
     }
   }
 
@@ -76,7 +76,7 @@ fn main() -> u8 {
   claim check_file called or cli.read<Options> failed _
 
   options = cli.read<Options>("legload") catch e { return cli.report(e) }
-  legs = check_file(options.file) catch e {
+  findings = check_file(options.file) catch e {
     message: Text = match e {
       io.Error(reason) => "{reason}"
       NotUtf8(_) => "the layout isn't UTF-8 text"
@@ -88,9 +88,9 @@ fn main() -> u8 {
     return report_error(exit_stopped, message)
   }
 
-  io.with_stdout(add => add(report.render(legs))) catch e {
+  io.with_stdout(add => add(report.render(findings))) catch e {
     return report_error(exit_report_lost, "the report is incomplete: {e}")
   }
 
-  if takedown.overloaded(legs).is_empty() { exit_passed } else { exit_overloaded }
+  if takedown.overloaded(findings.legs).is_empty() { exit_passed } else { exit_overloaded }
 }

@@ -1,44 +1,49 @@
-// Writes out where each leg's load came from, then the totals, and last the verdict.
+// Writes out where each leg's load came from, then any cases, the totals, and last the verdict.
 import unicode
+import ./cases { Findings, Outcome }
 import ./layout { Source }
 import ./shares { Force }
 import ./takedown { Leg, Share, all_within_limits, overloaded }
 
-pub fn render(legs: Map<Text, Leg>) -> Text {
-  claim result.ends_with("\n{verdict(legs)}\n")
+pub fn render(findings: Findings) -> Text {
+  claim result.ends_with("\n{verdict(findings.legs)}\n")
 
   var report = ""
-  for name, leg in legs { report.add("Standard {name}\n{breakdown(leg)}\n") }
-  report.add("{summary(legs)}\n{verdict(legs)}\n")
+  for name, leg in findings.legs { report.add("{heading(name, leg)}\n{breakdown(leg)}\n") }
+  if not findings.cases.is_empty() { report.add("{case_table(findings.cases)}\n") }
+  report.add("{summary(findings)}\n{verdict(findings.legs)}\n")
   report
+}
+
+fn heading(name: Str, leg: Leg) -> Text {
+  if leg.case is some(case) { "Standard {name}, case {case}" } else { "Standard {name}" }
 }
 
 fn breakdown(leg: Leg) -> Text {
   if leg.shares.is_empty() { return "Nothing bears on it.\n" }
 
-  table_of(
-    ["From", "Line", "Load (N)", "Part", "Share (N)", "Running total (N)"],
-    breakdown_rows(leg),
-    [:left, :right, :right, :right, :right, :right],
-  )
+  var headings: List<Text> = ["From", "Line", "Load (N)", "Part", "Share (N)", "Running total (N)"]
+  if leg.case is not none { headings.insert(3, "Factor") }
+  table_of(headings, breakdown_rows(leg), [:left, :right, :right, :right, :right, :right, :right])
 }
 
 // Whether a row of a breakdown says where this share came from, and how it was worked out.
-spec fn shows_share(row: [Text], share: Share, running_total: Int) -> Bool {
-  row.size == 6
-    and row[0] == describe(share.source)
+spec fn shows_share(row: [Text], share: Share, running_total: Int, has_factor: Bool) -> Bool {
+  row.size == (if has_factor { 7 } else { 6 })
+    and row[0] == origin(share)
     and row[1] == "{share.line}"
     and row[2] == in_newtons(share.weight)
-    and row[3] == "{share.parts}/{share.whole}"
-    and row[4] == "{share.newtons}"
-    and row[5] == "{running_total}"
+    and (not has_factor or row[3] == "{share.percent}%")
+    and row[row.size - 3] == "{share.parts}/{share.whole}"
+    and row[row.size - 2] == "{share.newtons}"
+    and row[row.size - 1] == "{running_total}"
 }
 
 fn breakdown_rows(leg: Leg) -> List<List<Text>> {
   spec listed = from_the_top(leg.shares)
   claim result.size == leg.shares.size
   claim every at, row in result {
-    shows_share(row, listed[at], listed[..at + 1].sum(share => share.newtons))
+    shows_share(row, listed[at], listed[..at + 1].sum(share => share.newtons), leg.case is not none)
   }
 
   // The running total ends at the leg's total, so no newton is left unexplained.
@@ -50,14 +55,16 @@ fn breakdown_rows(leg: Leg) -> List<List<Text>> {
     invariant rows.size == at and running_total == shares[..at].sum(each => each.newtons)
 
     running_total += share.newtons
-    rows.push([
-      describe(share.source),
+    var row: List<Text> = [
+      origin(share),
       "{share.line}",
       in_newtons(share.weight),
       "{share.parts}/{share.whole}",
       "{share.newtons}",
       "{running_total}",
-    ])
+    ]
+    if leg.case is not none { row.insert(3, "{share.percent}%") }
+    rows.push(row)
   }
 
   rows
@@ -78,6 +85,11 @@ fn place_from_top(source: Source) -> (Int, i128) {
   }
 }
 
+fn origin(share: Share) -> Text {
+  source = describe(share.source)
+  if share.group is some(group) { "{source}, group {group}" } else { source }
+}
+
 fn describe(source: Source) -> Text {
   match source {
     :bay(name) => "bay {name}, own weight"
@@ -86,22 +98,55 @@ fn describe(source: Source) -> Text {
   }
 }
 
-fn summary(legs: Map<Text, Leg>) -> Text {
-  table_of(["Standard", "Total (N)", "Limit (N)", "Result"], summary_rows(legs), [
-    :left,
-    :right,
-    :right,
-    :left,
-  ])
+fn case_table(cases: [Outcome]) -> Text {
+  table_of(["Case", "Result"], case_rows(cases), [:left, :left])
+}
+
+fn case_rows(cases: [Outcome]) -> List<List<Text>> {
+  claim result.size == cases.size
+  claim every at, each in cases { result[at] == [each.case, case_result(each.overloaded)] }
+
+  cases.map(each => [each.case, case_result(each.overloaded)])
+}
+
+fn case_result(overloaded_legs: [Text]) -> Text {
+  claim (result == "passes") == overloaded_legs.is_empty()
+
+  if overloaded_legs.is_empty() { "passes" } else { "overloads {overloaded_legs.join(", ")}" }
+}
+
+fn summary(findings: Findings) -> Text {
+  var headings: List<Text> = ["Standard", "Total (N)", "Limit (N)", "Result"]
+  var alignments: List<unicode.Align> = [:left, :right, :right, :left]
+  if not findings.cases.is_empty() {
+    headings.insert(1, "Worst case")
+    alignments.insert(1, :left)
+  }
+
+  table_of(headings, summary_rows(findings.legs), alignments)
+}
+
+// Whether a row of the summary gives this leg's name, any worst case, its total, limit and result.
+spec fn shows_leg(row: [Text], name: Str, leg: Leg) -> Bool {
+  row.size == (if leg.case is none { 4 } else { 5 })
+    and row[0] == name
+    and (leg.case is none or leg.case == row[1])
+    and row[row.size - 3] == "{leg.total}"
+    and row[row.size - 2] == in_newtons(leg.limit)
+    and row[row.size - 1] == outcome(leg)
 }
 
 fn summary_rows(legs: Map<Text, Leg>) -> List<List<Text>> {
   claim result.size == legs.size
-  claim every at, name in legs.keys() {
-    result[at] == [name, "{legs[name].total}", in_newtons(legs[name].limit), outcome(legs[name])]
-  }
+  claim every at, name in legs.keys() { shows_leg(result[at], name, legs[name]) }
 
-  legs.map((name, leg) => [name, "{leg.total}", in_newtons(leg.limit), outcome(leg)])
+  legs.map((name, leg) => summary_row(name, leg))
+}
+
+fn summary_row(name: Str, leg: Leg) -> List<Text> {
+  var row: List<Text> = [name, "{leg.total}", in_newtons(leg.limit), outcome(leg)]
+  if leg.case is some(case) { row.insert(1, case) }
+  row
 }
 
 fn outcome(leg: Leg) -> Text {

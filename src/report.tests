@@ -1,7 +1,7 @@
+import ./cases
 import ./parser
-import ./takedown { take_down }
 
-fn report_on(text: Str) -> Text { render(take_down(parser.parse(text))) }
+fn report_on(text: Str) -> Text { render(cases.check(parser.parse(text))) }
 
 test "shows each share, each total and the legs that are overloaded" {
   layout = """
