@@ -210,8 +210,9 @@ fn without_padding(report: Str) -> Text {
   report.split('\n').map(line => line.words().list().join(" ")).join("\n")
 }
 
-test "every row of the report, and the exit code, match a simple model" (scaffold: model.Scaffold)
+test "every row of the report, and the exit code, match a simple model" (drawn: model.Scaffold)
     with scenarios {
+  scaffold = each(drawn, drawn.without_cases())
   expected = scaffold.expected()
   with_tool(() => {
     outcome = check(scaffold.layout())
@@ -222,12 +223,14 @@ test "every row of the report, and the exit code, match a simple model" (scaffol
 }
 
 // A line that stops the check wherever it's put, and what's said about it.
-table Flaw    | line: Str                          | message: Str {
-  misspelled  | "Tie level 1 load 1N on A0:1"      | "'Tie' can't begin a line; use one of: standard, bay, deck, tie, case"
-  no_bay      | "deck 3 level 1 load 1N"           | "this deck is in bay 3, which isn't given above it"
-  no_limit    | "standard C0"                      | "standard C0 has no limit"
-  no_parts    | "tie level 1 load 1N on A0:0"      | "this load has no standard under it"
-  no_standard | "tie level 1 load 1N on A0:1 C0:1" | "this load is on standard C0, which isn't in the layout"
+table Flaw    | line: Str                             | message: Str {
+  misspelled  | "Tie level 1 load 1N on A0:1"         | "'Tie' can't begin a line; use one of: standard, bay, deck, tie, case"
+  no_bay      | "deck 3 level 1 load 1N"              | "this deck is in bay 3, which isn't given above it"
+  no_limit    | "standard C0"                         | "standard C0 has no limit"
+  no_parts    | "tie level 1 load 1N on A0:0"         | "this load has no standard under it"
+  no_standard | "tie level 1 load 1N on A0:1 C0:1"    | "this load is on standard C0, which isn't in the layout"
+  no_case     | "tie level 1 load 1N group g on A0:1" | "no case counts group g at 100% or more"
+  no_group    | "case odd g:100%"                     | "this case lists group g, which no load has"
 }
 
 test "one flaw anywhere in a sound layout stops the check, and its line is named" (
@@ -246,8 +249,11 @@ test "one flaw anywhere in a sound layout stops the check, and its line is named
 
 test "a damaged layout gets a report or a message, and never both" (position: u16, new_byte: u8?)
     with scenarios {
-  var layout =
-    concat([one_leg, "deck west level 2 load 0.5kN on A:3 # boards\ntie level -1 load 1N on A:1\n"])
+  loads = each(
+    "deck west level 2 load 0.5kN on A:3 # boards\ntie level -1 load 1N on A:1\n",
+    "case a g:100% h:5%\ndeck west level 2 load 1N group g\ntie level 1 load 1N group h on A:1\ncase b h:999%",
+  )
+  var layout = concat([one_leg, loads])
   at = Int(position) % layout.size
   if new_byte is some(byte) { layout[at] = byte } else { layout.truncate(at) }
 

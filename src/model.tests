@@ -17,17 +17,31 @@ type SomeCorners { parts: Corners } where parts.any(each => (each else 0) > 0)
 
 type Bay { weight: Weight, sharing: Sharing }
 type Kind = deck | deck_with(Sharing) | tie(Sharing)
-type Extra { kind: Kind, bay: BayNumber, level: i8, weight: Weight }
+type Extra { kind: Kind, bay: BayNumber, level: i8, weight: Weight, group: GroupNumber? }
+
+// The groups are named as a standard, a bay and a case are.
+const group_names: List<Text> = ["A0", "1", "c0"]
+type GroupNumber = Int where 0 <= it < 3
+
+// Most factors are round ones, so that cases often tie.
+type Percent = Int where 1 <= it <= 1000
+type Factor = absent | half | full | exactly(Percent)
+type Case = [Factor; 3]
+type Cases = List<Case> where it.size <= 6
+type Place = first | between | last
 
 // Most limits are set close to the leg's total, since that's where a slip changes the verdict.
+// That's its total in the chosen case, or else in its worst.
 type Margin = Int where -2500 <= it <= 2500
 type Step = Int where -1 <= it <= 1
 type LimitRule = newtons_off(Step) | millinewtons_off(Margin) | fixed(Millinewtons)
-type Limit { rule: LimitRule, unit: Unit }
+type Limit { rule: LimitRule, unit: Unit, near_case: u8? }
 
 pub type Scaffold {
   bays: [Bay; 3],
   extras: List<Extra>,
+  cases: Cases,
+  cases_go: Place,
   limits: [Limit; 8],
   standards_come_first: Bool,
   has_comments: Bool,
@@ -41,7 +55,11 @@ type Load {
   millinewtons: Int,
   bay: BayNumber,
   corners: Corners,
+  group: GroupNumber?,
 }
+
+// A case's percentage for each group, which is 0 if the group is absent.
+type Percents = List<Int>
 
 // Writes thousandths, or millionths, with no zeros at the end of the fraction.
 fn decimal(units: Int, places: Int) -> Text {
@@ -95,15 +113,19 @@ fn Scaffold.load_of(self, extra: Extra) -> Load {
     :tie(own) => own.corners()
   }
 
-  amount = "level {level} load {weight.written()}"
+  // Without a case, a group would stop the check.
+  group = if @cases.is_empty() { none } else { extra.group }
+  in_group = group.map(at => " group {group_names[at]}")
+  amount = "level {level} load {weight.written()}{in_group else ""}"
   text = match extra.kind {
     :deck => "deck {bay} {amount}"
     :deck_with(_) => "deck {bay} {amount} {written_corners(bay, corners)}"
     :tie(_) => "tie {amount} {written_corners(bay, corners)}"
   }
 
-  label = "level {level}, {if extra.kind is :tie(_) { "tie" } else { "deck in bay {bay}" }}"
-  Load { text, label, level: Int(level), millinewtons: weight.millinewtons, bay, corners }
+  var label = "level {level}, {if extra.kind is :tie(_) { "tie" } else { "deck in bay {bay}" }}"
+  if in_group is some(words) { label.add(",{words}") }
+  Load { text, label, level: Int(level), millinewtons: weight.millinewtons, bay, corners, group }
 }
 
 fn Scaffold.loads(self) -> List<Load> {
@@ -117,10 +139,53 @@ fn Scaffold.loads(self) -> List<Load> {
       millinewtons: bay.weight.millinewtons,
       bay: at,
       corners,
+      group: none,
     })
   }
 
   loads + @extras.map(extra => @load_of(extra))
+}
+
+pub fn Scaffold.without_cases(self) -> Scaffold { Scaffold { ..self, cases: [] } }
+
+table percent_of(factor: Factor) -> Int {
+  :absent           => 0
+  :half             => 50
+  :full             => 100
+  :exactly(percent) => percent
+}
+
+// Returns cases that the check accepts. They list only the groups that some load has, and one of
+// them counts each of those in full. A scaffold without cases is checked once.
+fn Scaffold.arrangements(self) -> List<Percents> {
+  if @cases.is_empty() { return [[0, 0, 0]] }
+  var cases = @cases.map(case => case.map(factor => percent_of(factor)))
+  for group in 0..3 {
+    if not @extras.any(extra => extra.group == group) {
+      for edit case in cases { case[group] = 0 }
+    } else if cases.all(case => case[group] < 100) {
+      at = group % cases.size
+      cases[at][group] = 100
+    }
+  }
+
+  cases
+}
+
+fn Scaffold.case_lines(self) -> List<Text> {
+  cases = @arrangements()
+  List.filled_by(@cases.size, at => {
+    var line = "case c{at}"
+    for group, percent in cases[at] {
+      if percent > 0 { line.add(" {group_names[group]}:{percent}%") }
+    }
+
+    line
+  })
+}
+
+fn Load.percent_in(self, case: Percents) -> Int {
+  if @group is some(group) { case[group] } else { 100 }
 }
 
 fn Load.parts_on(self, standard: Int) -> u8? { try @corners.get(standard - 2 * @bay) }
@@ -128,19 +193,27 @@ fn Load.parts_on(self, standard: Int) -> u8? { try @corners.get(standard - 2 * @
 fn Load.whole(self) -> Int { @corners.sum(corner => Int(corner else 0)) }
 
 // Searches for the fewest newtons that cover the standard's part, so that nothing is rounded.
-fn Load.share_on(self, standard: Int) -> Int {
+fn Load.share_on(self, standard: Int, case: Percents) -> Int {
   parts = @parts_on(standard) else return 0
   var too_few = -1, enough = @millinewtons
   while enough - too_few > 1 {
     guess = (too_few + enough) / 2
-    covers = i128(guess) * 1000 * @whole() >= i128(@millinewtons) * parts
+    covers = i128(guess) * 1000 * 100 * @whole() >= i128(@millinewtons) * @percent_in(case) * parts
     if covers { enough = guess } else { too_few = guess }
   }
 
   enough
 }
 
-fn total_on(loads: [Load], standard: Int) -> Int { loads.sum(load => load.share_on(standard)) }
+fn total_on(loads: [Load], standard: Int, case: Percents) -> Int {
+  loads.sum(load => load.share_on(standard, case))
+}
+
+// Returns the position of the first case that no other is worse than.
+fn worst_for(loads: [Load], standard: Int, cases: [Percents]) -> Int {
+  totals = cases.map(case => total_on(loads, standard, case))
+  totals.find_where(total => totals.all(other => other <= total)) else panic("there's a case")
+}
 
 fn Limit.millinewtons(self, total: Int) -> Int {
   match @rule {
@@ -150,21 +223,46 @@ fn Limit.millinewtons(self, total: Int) -> Int {
   }
 }
 
+fn Scaffold.limit_of(self, loads: [Load], standard: Int) -> Int {
+  cases = @arrangements()
+  limit = @limits[standard]
+  near = if limit.near_case is some(at) {
+    Int(at) % cases.size
+  } else {
+    worst_for(loads, standard, cases)
+  }
+
+  limit.millinewtons(total_on(loads, standard, cases[near]))
+}
+
 pub fn Scaffold.layout(self) -> Text {
   loads = @loads()
   standards = List.filled_by(8, at => {
-    limit = @limits[at]
-    force = written_force(limit.millinewtons(total_on(loads, at)), limit.unit)
+    force = written_force(@limit_of(loads, at), @limits[at].unit)
     "standard {names[at]} limit {force}"
   })
 
   load_lines = loads.map(load => load.text)
-  lines = if @standards_come_first { standards + load_lines } else { load_lines + standards }
+  (upper, lower) = if @standards_come_first {
+    (standards, load_lines)
+  } else {
+    (load_lines, standards)
+  }
+
+  lines = match @cases_go {
+    :first => @case_lines() + upper + lower
+    :between => upper + @case_lines() + lower
+    :last => upper + lower + @case_lines()
+  }
+
   lines.join(if @has_comments { " # on A0:9\n\n# tie level 1 load 9N on A0:1\n" } else { "\n" })
 }
 
 fn Scaffold.line_of_load(self, at: Int) -> Int {
-  statements_above = at + if @standards_come_first { 8 } else { 0 }
+  are_cases_above = @cases_go is :first or (@cases_go is :between and @standards_come_first)
+  statements_above = at
+    + (if @standards_come_first { 8 } else { 0 })
+    + (if are_cases_above { @cases.size } else { 0 })
   statements_above * (if @has_comments { 3 } else { 1 }) + 1
 }
 
@@ -182,19 +280,47 @@ fn from_the_top(loads: [Load]) -> List<Int> {
   order
 }
 
-fn Scaffold.breakdown(self, loads: [Load], standard: Int) -> Text {
+// What the report says only if there are cases.
+fn Scaffold.if_cases(self, text: Str) -> Text {
+  if @cases.is_empty() { "" } else { text }
+}
+
+fn Scaffold.breakdown(self, loads: [Load], standard: Int, case: Percents) -> Text {
   var rows = "", running_total = 0
   for at in from_the_top(loads) {
     load = loads[at]
     parts = load.parts_on(standard) else continue
-    share = load.share_on(standard)
+    if load.percent_in(case) == 0 { continue }
+    share = load.share_on(standard, case)
     running_total += share
     rows.add("{load.label} {@line_of_load(at)} {decimal(load.millinewtons, 3)} ")
+    rows.add(@if_cases("{load.percent_in(case)}% "))
     rows.add("{parts}/{load.whole()} {share} {running_total}\n")
   }
 
   if rows.is_empty() { return "Nothing bears on it.\n" }
-  "From Line Load (N) Part Share (N) Running total (N)\n{rows}"
+  "From Line Load (N) {@if_cases("Factor ")}Part Share (N) Running total (N)\n{rows}"
+}
+
+fn Scaffold.case_table(self, loads: [Load]) -> Text {
+  limits = List.filled_by(8, standard => @limit_of(loads, standard))
+  var rows = ""
+  for at, case in @arrangements() {
+    var overloaded = List<Text>()
+    for standard, name in names {
+      if total_on(loads, standard, case) * 1000 > limits[standard] { overloaded.push(name) }
+    }
+
+    rows.add(
+      if overloaded.is_empty() {
+        "c{at} passes\n"
+      } else {
+        "c{at} overloads {overloaded.join(", ")}\n"
+      }
+    )
+  }
+
+  @if_cases("Case Result\n{rows}\n")
 }
 
 // The report has one space between its columns.
@@ -202,14 +328,19 @@ pub data Expected { report: Text, exit_code: Int }
 
 pub fn Scaffold.expected(self) -> Expected {
   loads = @loads()
-  var report = "", summary = "Standard Total (N) Limit (N) Result\n", overloaded = List<Text>()
+  cases = @arrangements()
+  var report = "", overloaded = List<Text>()
+  var summary = "Standard {@if_cases("Worst case ")}Total (N) Limit (N) Result\n"
   for at, name in names {
-    report.add("Standard {name}\n{@breakdown(loads, at)}\n")
-    total = total_on(loads, at)
-    limit = @limits[at].millinewtons(total)
+    worst = worst_for(loads, at, cases)
+    report.add(
+      "Standard {name}{@if_cases(", case c{worst}")}\n{@breakdown(loads, at, cases[worst])}\n"
+    )
+    total = total_on(loads, at, cases[worst])
+    limit = @limit_of(loads, at)
     over = total * 1000 - limit
     outcome: Text = if over > 0 { "OVERLOADED by {(over + 999) / 1000} N" } else { "passes" }
-    summary.add("{name} {total} {decimal(limit, 3)} {outcome}\n")
+    summary.add("{name} {@if_cases("c{worst} ")}{total} {decimal(limit, 3)} {outcome}\n")
     if over > 0 { overloaded.push(name) }
   }
 
@@ -219,5 +350,6 @@ pub fn Scaffold.expected(self) -> Expected {
     else => "FAIL: {overloaded.size} legs are overloaded: {overloaded.join(", ")}"
   }
 
+  report.add(@case_table(loads))
   Expected { report: "{report}{summary}\n{verdict}\n", exit_code: Int(overloaded.size > 0) }
 }
