@@ -1,7 +1,12 @@
 // Load cases: each counts some groups of loads at its own percentages, and leaves the rest out.
 import ./layout { Case, Layout, Load }
-import ./shares { Percent, in_full }
-import ./takedown { Leg, is_complete, percent_in, take_down }
+import ./shares { Parts, Percent, in_full, rounded_share }
+import ./takedown {
+  Leg, Share, all_within_limits, are_factored, are_shares_of, carried, is_complete, is_factored,
+  is_share_of, is_supported, newtons_in, percent_in, share_on, take_down,
+}
+
+part proofs/cases
 
 // Why a layout's groups and its cases don't fit together.
 pub type Mismatch = unknown_group(line: Int, group: Text) | never_in_full(line: Int, group: Text)
@@ -32,8 +37,111 @@ spec fn are_loads_counted(layout: Layout) -> Bool {
   }
 }
 
+// The newtons that a case puts on the named standard.
+spec fn total_in(case: Case, loads: [Load], name: Str) -> Int {
+  loads.sum(load => share_on(load, percent_in(case, load.group), name))
+}
+
+// The newtons that a case puts on all of the named standards together.
+spec fn carried_in(case: Case, loads: [Load], names: [Text]) -> Int {
+  names.sum(name => total_in(case, loads, name))
+}
+
+// The weight that a case counts, in hundredths of a millinewton.
+pub spec fn weight_in(case: Case, loads: [Load]) -> Int {
+  loads.sum(load => load.weight.units * percent_in(case, load.group))
+}
+
+// Whether there's one share for each load that names the standard and counts in the case, in their
+// order, and no other.
+spec fn are_shares_in(case: Case, shares: [Share], loads: [Load], name: Str) -> Bool {
+  counted = loads.filter(load => load.proportions.has(name) and percent_in(case, load.group) > 0)
+  shares.size == counted.size and every at, share in shares {
+    is_share_of(share, counted[at], percent_in(case, counted[at].group), name)
+  }
+}
+
+// Whether a leg is the named standard's in one of the cases, and every case before that is lighter.
+spec fn is_in_first_case(leg: Leg, layout: Layout, name: Str) -> Bool {
+  any at, case in layout.cases {
+    leg.case == case.name
+      and leg.total == total_in(case, layout.loads, name)
+      and are_shares_in(case, leg.shares, layout.loads, name)
+      and every earlier in layout.cases[..at] { total_in(earlier, layout.loads, name) < leg.total }
+  }
+}
+
+// Whether a case puts more on the named standard than its limit.
+spec fn overloads(case: Case, layout: Layout, name: Str) -> Bool {
+  layout.standards.get(name)?.limit is some(limit)
+    and total_in(case, layout.loads, name) * 1000 > limit.units
+}
+
+// Whether an outcome is this case's, and lists just those of the names that it overloads, in order.
+spec fn is_outcome_of(outcome: Outcome, case: Case, layout: Layout, names: [Text]) -> Bool {
+  outcome.case == case.name
+    and outcome.overloaded == names.filter(name => overloads(case, layout, name))
+}
+
 pub fn check(layout: Layout) -> Findings {
   claim succeeds == (is_complete(layout) and are_groups_known(layout) and are_loads_counted(layout))
+
+  // Each standard has a leg, in the layout's order and with that standard's limit.
+  claim if succeeds { result.legs.keys() == layout.standards.keys() }
+  claim if succeeds {
+    every name, leg in result.legs { layout.standards[name].limit == leg.limit }
+  }
+
+  // Without cases, a leg has its share of every load in full, and no weight goes missing.
+  claim if succeeds and layout.cases.is_empty() {
+    carried(result.legs) * 1000 >= layout.loads.sum(load => load.weight.units)
+      and every name, leg in result.legs {
+        leg.case is none
+          and leg.total == layout.loads.sum(load => share_on(load, 100, name))
+          and are_shares_of(leg.shares, layout.loads, name)
+      }
+  }
+
+  // No case puts more on a leg than its total, and the leg is shown in the first that puts as much.
+  claim if succeeds {
+    every name, leg in result.legs {
+      every case in layout.cases { total_in(case, layout.loads, name) <= leg.total }
+    }
+  }
+
+  claim if succeeds and not layout.cases.is_empty() {
+    every name, leg in result.legs { is_in_first_case(leg, layout, name) }
+  }
+
+  // Each case has its outcome.
+  claim if succeeds {
+    result.cases.size == layout.cases.size and every at, case in layout.cases {
+      is_outcome_of(result.cases[at], case, layout, layout.standards.keys())
+    }
+  }
+
+  // The scaffold never passes if some case overloads a leg.
+  claim if succeeds and all_within_limits(result.legs) {
+    every case in layout.cases {
+      every name, _ in layout.standards { not overloads(case, layout, name) }
+    }
+  }
+
+  // However the cases are written, they can't hide a load from a leg.
+  claim if succeeds {
+    every name, leg in result.legs {
+      every load in layout.loads { leg.total >= share_on(load, 100, name) }
+    }
+  }
+
+  // No weight that a case counts goes missing, in that case or from the totals that are reported.
+  claim if succeeds {
+    every case in layout.cases {
+      carried(result.legs) >= carried_in(case, layout.loads, layout.standards.keys())
+        and carried_in(case, layout.loads, layout.standards.keys()) * 100_000
+          >= weight_in(case, layout.loads)
+    }
+  }
 
   // This takes every load, so a gap stops the check whichever cases the load is in.
   legs = take_down(layout)
@@ -42,38 +150,140 @@ pub fn check(layout: Layout) -> Findings {
   refuse_loads_never_in_full(layout.loads, listings)
   if layout.cases.is_empty() { return Findings { legs, cases: [] } }
 
+  findings = worst_cases(layout, legs, listings)
+  prove every case in layout.cases {
+    carried_in(case, layout.loads, layout.standards.keys()) * 100_000
+      >= weight_in(case, layout.loads)
+  } by {
+    no_weight_is_lost(case, layout)
+  }
+
+  prove every case in layout.cases {
+    carried(findings.legs) >= carried_in(case, layout.loads, layout.standards.keys())
+  } by {
+    worst_legs_cover(case, layout.loads, findings.legs)
+  }
+
+  prove every name, leg in findings.legs {
+    every load in layout.loads { leg.total >= share_on(load, 100, name) }
+  } by {
+    no_load_is_hidden(layout, name, leg.total)
+  }
+
+  findings
+}
+
+// Given the legs under every load in full, finds each one's worst case. Its claims are those of
+// `check`.
+fn worst_cases(layout: Layout, legs: Map<Text, Leg>, listings: Listings) -> Findings {
+  proved require not layout.cases.is_empty() and are_listings_of(listings, layout.cases)
+  proved require every name, leg in legs {
+    layout.standards.get(name)?.limit == leg.limit and are_shares_of(leg.shares, layout.loads, name)
+  }
+
+  claim result.legs.keys() == legs.keys()
+  claim every name, leg in result.legs { is_worst(leg, layout, name) }
+  claim result.cases.size == layout.cases.size
+  claim every at, case in layout.cases {
+    is_outcome_of(result.cases[at], case, layout, legs.keys())
+  }
+
   var worst_legs = Map<Text, Leg>()
   var outcomes = layout.cases.map(case => Outcome { case: case.name, overloaded: [] })
   for name, leg in legs {
-    totals = totals_by_case(leg, layout.cases, listings)
-    for at, total in totals {
-      if not leg.can_carry(total) { outcomes[at].overloaded.push(name) }
+    invariant worst_legs.keys() + _rest.keys() == legs.keys()
+    invariant every done, worst in worst_legs { is_worst(worst, layout, done) }
+    invariant outcomes.size == layout.cases.size
+    invariant every at, case in layout.cases {
+      is_outcome_of(outcomes[at], case, layout, worst_legs.keys())
     }
 
-    worst_legs[name] = leg.in_case(layout.cases[first_highest(totals)])
+    proof shares_are_in_full(leg.shares, layout.loads, name)
+    totals = totals_by_case(leg, layout.cases, listings)
+    prove every at, case in layout.cases { totals[at] == total_in(case, layout.loads, name) } by {
+      totals_agree(case, leg.shares, layout.loads, name)
+    }
+
+    spec before = outcomes
+    spec names = worst_legs.keys()
+    note_overloads(name, leg, totals, edit outcomes)
+    prove every at, case in layout.cases {
+      is_outcome_of(outcomes[at], case, layout, names + [name])
+    } by {
+      outcome_grows(before[at], outcomes[at], case, layout, names, name)
+    }
+
+    worst = first_highest(totals)
+    worst_leg = leg.in_case(layout.cases[worst])
+    proof shares_agree(layout.cases[worst], worst_leg.shares, leg.shares, layout.loads, name)
+    prove is_worst(worst_leg, layout, name)
+    worst_legs[name] = worst_leg
+    prove worst_legs.keys() == names + [name]
   }
 
   Findings { legs: worst_legs, cases: outcomes }
 }
 
+// Adds a leg's name to the outcome of each case whose total it can't carry.
+fn note_overloads(name: Str, leg: Leg, totals: [i128], edit outcomes: List<Outcome>) {
+  require totals.size == outcomes.size
+  claim outcomes.size == (old outcomes).size
+  claim every at, outcome in outcomes {
+    outcome.case == (old outcomes)[at].case
+      and outcome.overloaded
+        == (old outcomes)[at].overloaded
+          + if totals[at] * 1000 > leg.limit.units { [name] } else { [] }
+  }
+
+  for at, total in totals {
+    if not leg.can_carry(total) { outcomes[at].overloaded.push(name) }
+  }
+}
+
 // Given a leg under every load in full, returns its total in each case. A share is worked out only
 // for the cases that list its group, since a large layout has many cases that each list few groups.
 fn totals_by_case(leg: Leg, cases: [Case], listings: Listings) -> List<i128> {
+  proved require are_listings_of(listings, cases) and are_in_full(leg.shares)
+  claim result.size == cases.size
+  claim every at, case in cases {
+    result[at] == leg.shares.sum(share => newtons_in(case, share))
+  }
+
   var in_every_case: i128 = 0
   var from_groups = List.filled(cases.size, i128(0))
-  for share in leg.shares {
-    if share.group is none {
+  for done, share in leg.shares {
+    invariant from_groups.size == cases.size
+    invariant every at, case in cases {
+      in_every_case + from_groups[at] == leg.shares[..done].sum(each => newtons_in(case, each))
+    }
+
+    if share.group is some(group) {
+      listing = listings.get(group) else continue
+      add_to_cases(share, listing, edit from_groups)
+    } else {
       in_every_case += share.newtons
-    } else if share.group is some(group) and listings.get(group) is some(listing) {
-      for at, percent in listing { from_groups[at] += share.newtons_at(percent) }
     }
   }
 
   from_groups.map(newtons => in_every_case + newtons)
 }
 
+fn add_to_cases(share: Share, listing: Map<Int, Percent>, edit totals: List<i128>) {
+  claim totals.size == (old totals).size
+  claim every at, total in totals {
+    total
+      == (old totals)[at]
+        + rounded_share(share.weight, listing.get(at) else 0, share.parts, share.whole)
+  }
+
+  for at, percent in listing { totals[at] += share.newtons_at(percent) }
+}
+
 fn first_highest(totals: [i128]) -> Int {
   require not totals.is_empty()
+  claim 0 <= result < totals.size
+  claim every total in totals { total <= totals[result] }
+  claim every total in totals[..result] { total < totals[result] }
 
   totals.find_max_by(total => total) else panic("there's a total for each case")
 }
@@ -90,15 +300,39 @@ fn refuse_unknown_groups(layout: Layout) {
 }
 
 fn listings_of(cases: [Case]) -> Listings {
+  claim are_listings_of(result, cases)
+
   var listings: Listings = Map()
   for at, case in cases {
-    for group, percent in case.percentages { listings.get_or_insert(group, Map()).put(at, percent) }
+    invariant are_listings_of(listings, cases[..at])
+
+    spec before = listings
+    for group, percent in case.percentages {
+      invariant every other: Text {
+        every position: Int {
+          listed(listings, other, position)
+            == if position == at and not _rest.has(other) {
+              case.percentages.get(other)
+            } else {
+              listed(before, other, position)
+            }
+        }
+      }
+
+      listings.get_or_insert(group, Map()).put(at, percent)
+    }
   }
 
   listings
 }
 
 fn refuse_loads_never_in_full(loads: [Load], listings: Listings) {
+  claim succeeds == every load in loads {
+    if load.group is some(group) {
+      any at: Int { (listed(listings, group, at) else 0) >= 100 }
+    }
+  }
+
   for load in loads {
     group = load.group else continue
     is_counted =

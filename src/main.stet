@@ -40,10 +40,17 @@ fn check_file(file: cli.FileOrDash) -> cases.Findings {
     }
   }
 
-  // No weight goes missing between the file and the legs.
+  // No weight goes missing between the file and the legs: none that's written, if there are no
+  // cases, and otherwise none that any one case counts.
   claim if succeeds {
-    every parser.parse(text) returned _ {
-      takedown.carried(result.legs) * 1000 >= grammar.weight_in(text.lines())
+    every parser.parse(text) returned layout {
+      if layout.cases.is_empty() {
+        takedown.carried(result.legs) * 1000 >= grammar.weight_in(text.lines())
+      } else {
+        every case in layout.cases {
+          takedown.carried(result.legs) * 100_000 >= cases.weight_in(case, layout.loads)
+        }
+      }
     }
   }
 

@@ -33,7 +33,7 @@ pub type Gap =
   | unknown_standard(line: Int, standard: Text)
 
 // Whether a load has some standard to take it, and names none that isn't in the layout.
-spec fn is_supported(load: Load, layout: Layout) -> Bool {
+pub spec fn is_supported(load: Load, layout: Layout) -> Bool {
   load.proportions.values().sum() > 0
     and every name, _ in load.proportions { layout.standards.has(name) }
 }
@@ -98,6 +98,10 @@ pub fn take_down(layout: Layout) -> Map<Text, Leg> {
     every name, leg in result { layout.standards[name].limit == leg.limit }
   }
 
+  claim if succeeds {
+    every _, leg in result { leg.case is none }
+  }
+
   // A leg's total is its share of every load.
   claim if succeeds {
     every name, leg in result {
@@ -149,7 +153,7 @@ fn unloaded_legs(layout: Layout) -> Map<Text, Leg> {
   }
 
   claim if succeeds {
-    every _, leg in result { leg.shares.is_empty() }
+    every _, leg in result { leg.shares.is_empty() and leg.case is none }
   }
 
   claim if succeeds { result.keys() == layout.standards.keys() }
@@ -171,7 +175,10 @@ fn share_out(load: Load, edit legs: Map<Text, Leg>) {
     == (load.proportions.values().sum() > 0
       and every name, _ in load.proportions { (old legs).has(name) })
   claim every name: Text { legs.has(name) == (old legs).has(name) }
-  claim every name, leg in legs { leg.limit == (old legs)[name].limit }
+  claim every name, leg in legs {
+    leg.limit == (old legs)[name].limit and leg.case == (old legs)[name].case
+  }
+
   claim if succeeds {
     every name, leg in legs {
       leg.total == (old legs)[name].total + share_on(load, 100, name)
@@ -248,10 +255,36 @@ pub fn Share.newtons_at(self, percent: Percent) -> Int {
   share_of(@weight, percent, @parts, @whole)
 }
 
+// What a share comes to in a case.
+pub spec fn newtons_in(case: Case, share: Share) -> Int {
+  rounded_share(share.weight, percent_in(case, share.group), share.parts, share.whole)
+}
+
+// Whether a share is another one at its percentage in a case, and is otherwise the same.
+pub spec fn is_factored(share: Share, full: Share, case: Case) -> Bool {
+  share.percent == percent_in(case, full.group)
+    and share.newtons == newtons_in(case, full)
+    and Share { ..share, percent: full.percent, newtons: full.newtons } == full
+}
+
+// Whether there's a factored share for each full one that counts in a case, and no other.
+pub spec fn are_factored(shares: [Share], full: [Share], case: Case) -> Bool {
+  counted = full.filter(share => percent_in(case, share.group) > 0)
+  shares.size == counted.size
+    and every at, share in shares { is_factored(share, counted[at], case) }
+}
+
 // Given a leg under every load in full, returns the same leg in one case.
 pub fn Leg.in_case(self, case: Case) -> Leg {
+  claim result.limit == @limit and result.case == case.name
+  claim result.total == @shares.sum(share => newtons_in(case, share))
+  claim are_factored(result.shares, @shares, case)
+
   var leg = Leg { limit: @limit, case: case.name, shares: [], total: 0 }
-  for share in @shares {
+  for at, share in @shares {
+    invariant leg.total == @shares[..at].sum(done => newtons_in(case, done))
+    invariant are_factored(leg.shares, @shares[..at], case)
+
     percent = if share.group is some(group) {
       case.percentages.get(group) else continue
     } else {

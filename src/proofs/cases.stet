@@ -1,0 +1,212 @@
+// The lemmas behind the claims of `check`, and the terms that only its helpers' claims use.
+part of cases
+
+spec fn listed(listings: Listings, group: Str, at: Int) -> Percent? {
+  listing = try listings.get(group)
+  listing.get(at)
+}
+
+// Whether the listings say just what the cases do.
+spec fn are_listings_of(listings: Listings, cases: [Case]) -> Bool {
+  every group: Text {
+    every at: Int {
+      listed(listings, group, at)
+        == if 0 <= at < cases.size { cases[at].percentages.get(group) } else { none }
+    }
+  }
+}
+
+spec fn are_in_full(shares: [Share]) -> Bool {
+  every share in shares {
+    share.newtons == rounded_share(share.weight, 100, share.parts, share.whole)
+  }
+}
+
+// All that `check` claims of one leg, if there are cases.
+spec fn is_worst(leg: Leg, layout: Layout, name: Str) -> Bool {
+  layout.standards.get(name)?.limit == leg.limit
+    and is_in_first_case(leg, layout, name)
+    and every case in layout.cases { total_in(case, layout.loads, name) <= leg.total }
+}
+
+proof fn shares_are_in_full(shares: [Share], loads: [Load], name: Str) {
+  require are_shares_of(shares, loads, name)
+  claim are_in_full(shares)
+}
+
+// The code works from a leg's shares, and the claims from the loads. They give the same totals.
+proof fn totals_agree(case: Case, shares: [Share], loads: [Load], name: Str) {
+  require are_shares_of(shares, loads, name)
+  claim shares.sum(share => newtons_in(case, share)) == total_in(case, loads, name)
+  decreases loads.size
+
+  last = loads.last() else return
+  kept = if last.proportions.has(name) { shares.size - 1 } else { shares.size }
+  totals_agree(case, shares[..kept], loads[..loads.size - 1], name)
+}
+
+// They give the same shares too.
+proof fn shares_agree(case: Case, shares: [Share], full: [Share], loads: [Load], name: Str) {
+  require are_shares_of(full, loads, name) and are_factored(shares, full, case)
+  claim are_shares_in(case, shares, loads, name)
+  decreases loads.size
+
+  last = loads.last() else return
+  bears = last.proportions.has(name)
+  counts = bears and percent_in(case, last.group) > 0
+  shares_agree(
+    case,
+    shares[..if counts { shares.size - 1 } else { shares.size }],
+    full[..if bears { full.size - 1 } else { full.size }],
+    loads[..loads.size - 1],
+    name,
+  )
+}
+
+proof fn no_load_is_hidden(layout: Layout, name: Str, total: Int) {
+  require are_loads_counted(layout) and not layout.cases.is_empty()
+  require every case in layout.cases { total_in(case, layout.loads, name) <= total }
+  claim every load in layout.loads { total >= share_on(load, 100, name) }
+
+  prove every load in layout.loads {
+    every case in layout.cases {
+      if percent_in(case, load.group) >= 100 { total >= share_on(load, 100, name) }
+    }
+  } by {
+    total_covers_share(case, layout.loads, load, name)
+    more_is_no_lighter(load, percent_in(case, load.group), name)
+  }
+
+  prove every load in layout.loads {
+    if load.group is none { percent_in(layout.cases[0], load.group) >= 100 }
+  }
+}
+
+proof fn total_covers_share(case: Case, loads: [Load], load: Load, name: Str) {
+  require any each in loads { identical(each, load) }
+  claim total_in(case, loads, name) >= share_on(load, percent_in(case, load.group), name)
+
+  prove every each in loads { share_on(each, percent_in(case, each.group), name) >= 0 }
+}
+
+proof fn more_is_no_lighter(load: Load, percent: Int, name: Str) {
+  claim if percent >= 100 { share_on(load, percent, name) >= share_on(load, 100, name) }
+}
+
+proof fn worst_legs_cover(case: Case, loads: [Load], legs: Map<Text, Leg>) {
+  require every name, leg in legs { total_in(case, loads, name) <= leg.total }
+  claim carried(legs) >= carried_in(case, loads, legs.keys())
+}
+
+// Adding up by standards comes to the same as adding up by loads, and each load is covered.
+proof fn no_weight_is_lost(case: Case, layout: Layout) {
+  require is_complete(layout)
+  claim carried_in(case, layout.loads, layout.standards.keys()) * 100_000
+    >= weight_in(case, layout.loads)
+
+  names = layout.standards.keys()
+  sum_by_rows_or_columns(
+    names,
+    layout.loads,
+    (name, load) => share_on(load, percent_in(case, load.group), name),
+    name => total_in(case, layout.loads, name),
+    load => spread(load, percent_in(case, load.group), names),
+  )
+  prove every load in layout.loads {
+    spread(load, percent_in(case, load.group), names) * 100_000
+      >= load.weight.units * percent_in(case, load.group)
+  } by {
+    load_is_covered(load, percent_in(case, load.group), layout)
+  }
+}
+
+// The newtons that a percentage of a load puts on the named standards.
+spec fn spread(load: Load, percent: Int, names: [Text]) -> Int {
+  names.sum(name => share_on(load, percent, name))
+}
+
+spec fn parts_among(proportions: Map<Text, Parts>, names: [Text]) -> Int {
+  names.sum(name => proportions.get(name) else 0)
+}
+
+proof fn load_is_covered(load: Load, percent: Int, layout: Layout) {
+  require is_supported(load, layout) and percent >= 0
+  claim spread(load, percent, layout.standards.keys()) * 100_000 >= load.weight.units * percent
+
+  shares_cover_parts(load, percent, layout.standards.keys())
+  all_parts_are_given(load.proportions, layout.standards.keys())
+}
+
+proof fn shares_cover_parts(load: Load, percent: Int, names: [Text]) {
+  require load.proportions.values().sum() > 0
+  claim spread(load, percent, names) * 100_000 * load.proportions.values().sum()
+    >= load.weight.units * percent * parts_among(load.proportions, names)
+
+  if names.size > 0 { shares_cover_parts(load, percent, names[..names.size - 1]) }
+}
+
+proof fn all_parts_are_given(proportions: Map<Text, Parts>, names: [Text]) {
+  require every name, _ in proportions { names.has(name) }
+  claim parts_among(proportions, names) >= proportions.values().sum()
+
+  entries = proportions.entry_list()
+  prove every name in names { parts_named(entries, name) == (proportions.get(name) else 0) } by {
+    named_once(entries, name)
+  }
+
+  prove every entry in entries { parts_given(entry, names) >= entry.value } by {
+    given_if_named(entry, names)
+  }
+
+  sum_by_rows_or_columns(
+    names,
+    entries,
+    (name, entry) => if entry.key == name { entry.value } else { 0 },
+    name => parts_named(entries, name),
+    entry => parts_given(entry, names),
+  )
+  sum_le(entries, entry => entry.value, entry => parts_given(entry, names))
+  sum_same(names, name => parts_named(entries, name), name => proportions.get(name) else 0)
+}
+
+spec fn parts_named(entries: [MapEntry<Text, Parts>], name: Str) -> Int {
+  entries.sum(entry => if entry.key == name { entry.value } else { 0 })
+}
+
+spec fn parts_given(entry: MapEntry<Text, Parts>, names: [Text]) -> Int {
+  names.sum(name => if entry.key == name { entry.value } else { 0 })
+}
+
+proof fn named_once(entries: [MapEntry<Text, Parts>], name: Str) {
+  require every at, entry in entries {
+    every earlier in entries[..at] { earlier.key != entry.key }
+  }
+
+  claim every entry in entries {
+    if entry.key == name { parts_named(entries, name) == entry.value }
+  }
+
+  claim if entries.all(entry => entry.key != name) { parts_named(entries, name) == 0 }
+
+  if entries.size > 0 { named_once(entries[..entries.size - 1], name) }
+}
+
+proof fn given_if_named(entry: MapEntry<Text, Parts>, names: [Text]) {
+  claim parts_given(entry, names) >= if names.has(entry.key) { entry.value } else { 0 }
+
+  if names.size > 0 { given_if_named(entry, names[..names.size - 1]) }
+}
+
+proof fn outcome_grows(
+  before: Outcome,
+  after: Outcome,
+  case: Case,
+  layout: Layout,
+  names: [Text],
+  name: Text,
+) {
+  require is_outcome_of(before, case, layout, names) and after.case == before.case
+  require after.overloaded
+    == before.overloaded + if overloads(case, layout, name) { [name] } else { [] }
+  claim is_outcome_of(after, case, layout, names + [name])
+}
