@@ -192,26 +192,20 @@ fn worst_cases(layout: Layout, legs: Map<Text, Leg>, listings: Listings) -> Find
   var outcomes = layout.cases.map(case => Outcome { case: case.name, overloaded: [] })
   for name, leg in legs {
     invariant worst_legs.keys() + _rest.keys() == legs.keys()
+
+    // Each leg so far is in its worst case, and is in the outcome of each case that overloads it.
     invariant every done, worst in worst_legs { is_worst(worst, layout, done) }
-    invariant outcomes.size == layout.cases.size
     invariant every at, case in layout.cases {
       is_outcome_of(outcomes[at], case, layout, worst_legs.keys())
     }
 
-    proof shares_are_in_full(leg.shares, layout.loads, name)
     totals = totals_by_case(leg, layout.cases, listings)
     prove every at, case in layout.cases { totals[at] == total_in(case, layout.loads, name) } by {
       totals_agree(case, leg.shares, layout.loads, name)
     }
 
-    spec before = outcomes
     spec names = worst_legs.keys()
     note_overloads(name, leg, totals, edit outcomes)
-    prove every at, case in layout.cases {
-      is_outcome_of(outcomes[at], case, layout, names + [name])
-    } by {
-      outcome_grows(before[at], outcomes[at], case, layout, names, name)
-    }
 
     worst = first_highest(totals)
     worst_leg = leg.in_case(layout.cases[worst])

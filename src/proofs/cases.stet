@@ -29,11 +29,6 @@ spec fn is_worst(leg: Leg, layout: Layout, name: Str) -> Bool {
     and every case in layout.cases { total_in(case, layout.loads, name) <= leg.total }
 }
 
-proof fn shares_are_in_full(shares: [Share], loads: [Load], name: Str) {
-  require are_shares_of(shares, loads, name)
-  claim are_in_full(shares)
-}
-
 // The code works from a leg's shares, and the claims from the loads. They give the same totals.
 proof fn totals_agree(case: Case, shares: [Share], loads: [Load], name: Str) {
   require are_shares_of(shares, loads, name)
@@ -73,20 +68,8 @@ proof fn no_load_is_hidden(layout: Layout, name: Str, total: Int) {
       if percent_in(case, load.group) >= 100 { total >= share_on(load, 100, name) }
     }
   } by {
-    total_covers_share(case, layout.loads, load, name)
     more_is_no_lighter(load, percent_in(case, load.group), name)
   }
-
-  prove every load in layout.loads {
-    if load.group is none { percent_in(layout.cases[0], load.group) >= 100 }
-  }
-}
-
-proof fn total_covers_share(case: Case, loads: [Load], load: Load, name: Str) {
-  require any each in loads { identical(each, load) }
-  claim total_in(case, loads, name) >= share_on(load, percent_in(case, load.group), name)
-
-  prove every each in loads { share_on(each, percent_in(case, each.group), name) >= 0 }
 }
 
 proof fn more_is_no_lighter(load: Load, percent: Int, name: Str) {
@@ -150,13 +133,7 @@ proof fn all_parts_are_given(proportions: Map<Text, Parts>, names: [Text]) {
   claim parts_among(proportions, names) >= proportions.values().sum()
 
   entries = proportions.entry_list()
-  prove every name in names { parts_named(entries, name) == (proportions.get(name) else 0) } by {
-    named_once(entries, name)
-  }
-
-  prove every entry in entries { parts_given(entry, names) >= entry.value } by {
-    given_if_named(entry, names)
-  }
+  prove every name in names { parts_named(entries, name) == (proportions.get(name) else 0) }
 
   sum_by_rows_or_columns(
     names,
@@ -166,7 +143,6 @@ proof fn all_parts_are_given(proportions: Map<Text, Parts>, names: [Text]) {
     entry => parts_given(entry, names),
   )
   sum_le(entries, entry => entry.value, entry => parts_given(entry, names))
-  sum_same(names, name => parts_named(entries, name), name => proportions.get(name) else 0)
 }
 
 spec fn parts_named(entries: [MapEntry<Text, Parts>], name: Str) -> Int {
@@ -175,38 +151,4 @@ spec fn parts_named(entries: [MapEntry<Text, Parts>], name: Str) -> Int {
 
 spec fn parts_given(entry: MapEntry<Text, Parts>, names: [Text]) -> Int {
   names.sum(name => if entry.key == name { entry.value } else { 0 })
-}
-
-proof fn named_once(entries: [MapEntry<Text, Parts>], name: Str) {
-  require every at, entry in entries {
-    every earlier in entries[..at] { earlier.key != entry.key }
-  }
-
-  claim every entry in entries {
-    if entry.key == name { parts_named(entries, name) == entry.value }
-  }
-
-  claim if entries.all(entry => entry.key != name) { parts_named(entries, name) == 0 }
-
-  if entries.size > 0 { named_once(entries[..entries.size - 1], name) }
-}
-
-proof fn given_if_named(entry: MapEntry<Text, Parts>, names: [Text]) {
-  claim parts_given(entry, names) >= if names.has(entry.key) { entry.value } else { 0 }
-
-  if names.size > 0 { given_if_named(entry, names[..names.size - 1]) }
-}
-
-proof fn outcome_grows(
-  before: Outcome,
-  after: Outcome,
-  case: Case,
-  layout: Layout,
-  names: [Text],
-  name: Text,
-) {
-  require is_outcome_of(before, case, layout, names) and after.case == before.case
-  require after.overloaded
-    == before.overloaded + if overloads(case, layout, name) { [name] } else { [] }
-  claim is_outcome_of(after, case, layout, names + [name])
 }
