@@ -42,7 +42,7 @@ No code above 2 says anything about the verdict.
 
 ## The layout file
 
-Each line gives one standard or one load, and `#` begins a comment.
+Each line gives one standard, one load or one case, and `#` begins a comment.
 
     standard A1 limit 12kN                  # a leg, and its allowable load
     standard B1 limit 12kN
@@ -56,44 +56,118 @@ Each line gives one standard or one load, and `#` begins a comment.
 - Proportions are a ratio of whole numbers: `A1:2 B1:1` puts two thirds on A1 and one third on B1.
 - A name is one word, and case matters. A bay has to come before its decks.
 - A level is a whole number, and counts upward. Several decks or ties on one level all count.
-- Nothing marks the end of a layout, so one that's cut short can pass without its lost loads.
+
+## A moving working load
+
+Put the loads that come and go in groups, and write a case for each arrangement of them. In
+examples/moving_load.layout, one lift is fully loaded at a time, and the one below it is half loaded:
+
+    standard A1 limit 3800N
+    standard B1 limit 3800N
+
+    bay west weight 1800N on A1:1 B1:1
+    deck west level 1 load 4kN group lift1 on A1:3 B1:1  # bricks, stacked by the wall
+    deck west level 2 load 3kN group lift2
+    deck west level 3 load 3kN group lift3
+
+    case top lift3:100% lift2:50%
+    case middle lift2:100% lift1:50%
+    case bottom lift1:100%
+    case idle
+
+Each leg is reported in its own worst case, which is the first of those that give it its highest total:
+
+    Standard A1, case middle
+    From                                    Line  Load (N)  Factor  Part  Share (N)  Running total (N)
+    bay west, own weight                       5      1800    100%   1/2        900                900
+    level 2, deck in bay west, group lift2     7      3000    100%   1/2       1500               2400
+    level 1, deck in bay west, group lift1     6      4000     50%   3/4       1500               3900
+
+    Standard B1, case top
+    From                                    Line  Load (N)  Factor  Part  Share (N)  Running total (N)
+    bay west, own weight                       5      1800    100%   1/2        900                900
+    level 3, deck in bay west, group lift3     8      3000    100%   1/2       1500               2400
+    level 2, deck in bay west, group lift2     7      3000     50%   1/2        750               3150
+
+    Case    Result
+    top     passes
+    middle  overloads A1
+    bottom  overloads A1
+    idle    passes
+
+    Standard  Worst case  Total (N)  Limit (N)  Result
+    A1        middle           3900       3800  OVERLOADED by 100 N
+    B1        top              3150       3800  passes
+
+    FAIL: 1 leg is overloaded: A1
+
+- A deck or a tie may name one group, straight after its force. A bay's own weight can't.
+- A case may be anywhere in the layout, and lists any number of groups, each with a whole percentage
+  from 1% to 1000%. Loads without a group count at 100%, and groups that aren't listed are absent.
+- A share is load times percentage times part, worked exactly and then rounded up once.
+- The names of cases and groups have no colon. A case, a group, a bay and a standard may share a name.
+- The check stops if no case counts a group at 100% or more, if a case lists a group twice or one that
+  no load has, if a case is given twice, or if two cases' or two groups' names differ but look the same.
+
+## Limits
+
+- A tie can't pull upward. A negative load is refused.
+- Proportions are only a ratio, so the standards that are named carry the whole load. A corner that's
+  left out isn't noticed, and nor are proportions that were meant to add up to 100 and don't.
+- A leg has one limit, which is compared with the total at its foot.
+- Geometry isn't checked. A bay stands on whichever standards it names, even if they aren't neighbors.
+- Nothing marks the end of a layout, so one that's cut short can pass without its lost loads or cases.
+- A point is always a decimal point, so `5.000N` is 5 N.
+- Names may use any alphabet. A Latin `A2` and a Cyrillic `А2` are two standards, so a leg that's
+  given both ways has its load split, and may pass. The same goes for a group.
 
 ## What's proved, and what's only tested
 
 These are proved for every file that's read without a complaint:
-- Each line that isn't blank or a comment becomes exactly one standard or one load, and there are no others.
-- That line is in one of the forms above, and its names, level, force and proportions are taken as
-  written, in N or kN. So a line in any other form stops the check, and so does a control character other than a tab.
+- Each line that isn't blank or a comment becomes exactly one standard, load or case, and there are no others.
+- That line is in one of the forms above, and its names, level, force (in N or kN), group, proportions
+  and percentages are taken as written. So a line in any other form stops the check, and so does a
+  control character other than a tab.
 - A deck without proportions takes its bay's, and one with its own names only its bay's standards.
-- No standard or bay is given twice, even under two names that look the same. Deciding which names
-  look the same is only tested, and letters from different alphabets always count as different.
+- No standard, bay or case is given twice, even under two names that look the same, and no two groups'
+  names differ but look the same. Deciding which names look the same is only tested, and letters
+  from different alphabets always count as different.
 
-These are proved for every layout:
-- There are totals exactly when the layout has a standard, every standard has a limit, and every load
-  gives some part to a standard and names none that's missing.
+These are proved for every layout. Without cases, every load counts, at 100%.
+- There are totals exactly when the layout has a standard, every standard has a limit, every load
+  gives some part to a standard and names none that's missing, every group that a case lists is some
+  load's, and every group counts at 100% or more in some case.
+- No case puts more on a leg than its reported total, and its worst case is the first that puts that much.
 - Each share is the exact one rounded up: never below it, and less than a newton above.
-- A leg has one share for each load that names it, with that load's own line, source, weight and
-  parts, and no other. Its total is their sum.
-- Together the legs carry at least all the weight that's written in the file.
+- A leg has one share for each load that names it and counts in its worst case, with that load's own
+  line, source, group, weight, percentage and parts, and no other. Its total is their sum.
+- A leg's total is at least its full share of any one load that's written.
+- In each case, the legs together carry at least all the weight that it counts. Without cases, that's
+  all the weight that's written in the file.
+- The legs that a case overloads are exactly those over their limits in it, in the standards' order.
+  If every leg passes, no case overloads any.
 - A leg passes exactly when its rounded total is within its own limit. "OVERLOADED by" is the fewest
   whole newtons that would have to come off for it to pass.
 
 These are proved of the report and the exit code:
 - A leg's breakdown is made from one row for each of its shares, and the running total ends at the
-  leg's total. The summary is made from one row for each leg, with its total, limit and result.
+  leg's total. The summary is made from one row for each leg, with any worst case, its total, limit and result.
+- The table of cases is made from one row for each case, which says `passes` exactly when it overloads no leg.
 - The report ends with PASS if every leg passes, and otherwise with FAIL. The exit code is then 0 or 1
   to match, or 3 if writing the report failed.
 - A stopped check exits with 2, and prints nothing to standard output.
 
 These are only tested:
 - That a sound file is accepted, and which problem and line a stopped check names.
-- The report's wording: how a load's source, its weight and a limit are written, the order of a
-  breakdown's rows, the names after FAIL, and putting the rows into tables under the right headings.
+- The report's wording: a breakdown's heading, how a load's source, group and weight and a limit are
+  written, the order of a breakdown's rows, the names after FAIL and `overloads`, and putting the rows
+  into tables under the right headings.
 - The command line, opening the file that it names, and exit code 141, which comes from the runtime.
   So do 101 and 102, of which only the lost `--help` is tested.
 
-The tests use examples, a simple model that gives every row of the report on generated scaffolds, the
-same scaffolds with a flaw put in, damaged files, and a scaffold of 10,000 bays.
+The tests use examples, a simple model that gives every row of the report on generated scaffolds, with
+cases and without, the same scaffolds with a flaw put in, damaged files, and a scaffold of 10,000 bays,
+with 10,020 cases and with none.
 
 The proofs rely on Stet's library for what a line, a word, a number and a control character are. They
 cover runs that don't crash. Overflow is checked at run time, in sums that are wide enough for any file

@@ -83,6 +83,7 @@ spec fn is_outcome_of(outcome: Outcome, case: Case, layout: Layout, names: [Text
     and outcome.overloaded == names.filter(name => overloads(case, layout, name))
 }
 
+// Checks every case of a layout, or if it has none, every load at once.
 pub fn check(layout: Layout) -> Findings {
   claim succeeds == (is_complete(layout) and are_groups_known(layout) and are_loads_counted(layout))
 
@@ -262,6 +263,7 @@ fn totals_by_case(leg: Leg, cases: [Case], listings: Listings) -> List<i128> {
   from_groups.map(newtons => in_every_case + newtons)
 }
 
+// Adds what a share comes to in each case that lists its group to that case's total.
 fn add_to_cases(share: Share, listing: Map<Int, Percent>, edit totals: List<i128>) {
   claim totals.size == (old totals).size
   claim every at, total in totals {
@@ -273,6 +275,7 @@ fn add_to_cases(share: Share, listing: Map<Int, Percent>, edit totals: List<i128
   for at, percent in listing { totals[at] += share.newtons_at(percent) }
 }
 
+// Returns the position of the highest total, or of the first if several tie.
 fn first_highest(totals: [i128]) -> Int {
   require not totals.is_empty()
   claim 0 <= result < totals.size

@@ -45,6 +45,20 @@ test "the README's example" with scenarios {
   })
 }
 
+const moving_load: [u8] = embed "../examples/moving_load.layout"
+
+test "the README's moving working load" with scenarios {
+  with_tool(() => {
+    write_file("example", moving_load)
+    report = run_command("example").stdout
+
+    // A1 takes 900 N of the bay, and 3000 N of working load in both the middle and the bottom case.
+    expect report.contains("\nmiddle  overloads A1\nbottom  overloads A1\n")
+    expect report.contains("\nA1        middle           3900       3800  OVERLOADED by 100 N\n")
+    expect report.contains("\nB1        top              3150       3800  passes\n")
+  })
+}
+
 test "a gap in the layout stops the check" with scenarios {
   with_tool(() => {
     expect check("") == stopped("the layout has no standards")
