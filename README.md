@@ -59,9 +59,10 @@ Each line gives one standard, one load or one case, and `#` begins a comment.
 
 ## A moving working load
 
-Put the loads that come and go in groups, and write a case for each arrangement of them. In
-examples/moving_load.layout, one lift is fully loaded at a time, and the one below it is half loaded:
+Put the loads that come and go in groups, and write a case for each arrangement of them, as
+examples/moving_load.layout does:
 
+    # One bay of three lifts. One lift is fully loaded at a time, and the one below it is half loaded.
     standard A1 limit 3800N
     standard B1 limit 3800N
 
