@@ -1,7 +1,11 @@
 # Notes
 
 ## Open questions about the spec
-None. The owner settled the earlier ones as the program stands, and README.md gives them as its limits.
+- With `--case`, whose verdict ends the report? The ticket says only that it "still ends with the
+  verdict", and its examples would read the same either way. Rule 5 below lets a scaffold pass only in
+  every case, so the verdict and the exit code are still the whole scaffold's. That means that every
+  row can say `passes` above a FAIL. Should such a report also name the cases that fail? It doesn't
+  now, since the ticket gives its exact form.
 
 ## Rules that must always hold
 A layout without cases is checked once, with every load at 100%, and these hold of that as of a case.
@@ -10,14 +14,15 @@ A layout without cases is checked once, with every load at 100%, and these hold 
 2. A leg's total in a case is all of its shares, from every bay, deck and tie that bears on it and
    counts in that case, and no others.
 3. No counted weight goes missing: in each case, the legs together carry at least all that it counts.
-4. No case puts more on a leg than its reported total.
+4. No case puts more on a leg than its reported total, unless `--case` asked for the totals in one case.
 5. A leg passes only if its rounded total is within its limit, and the scaffold only if every leg
-   does in every case.
+   does in every case. So `--case` never changes the verdict, or the exit code that goes with it.
 6. Every load that's written counts at least in full in some case.
 7. A load with no standard under it, or a missing limit, stops the check, with no totals printed,
    whichever cases the load is in.
 8. A line that can't be understood stops the check. It's never skipped or guessed at.
 9. The report shows where every newton of a reported total came from.
+10. A leg's figures in a case are the same whether that case was asked for or is shown as its worst.
 
 ## Other rules that a user would notice
 - A layout with no standards stops the check. A standard with nothing on it passes, but still needs a limit.
@@ -30,7 +35,10 @@ A layout without cases is checked once, with every load at 100%, and these hold 
 - A percentage is digits and then `%`. So `050%` is 50%, and `+50%`, `50.0%` and `5e1%` stop the check.
 - The word after `group` is always the group's name, even if it's `on`.
 - A line that can't be read is reported first, then a missing limit or standard, then a case that
-  lists a group that no load has, and last a group that's never counted in full.
+  lists a group that no load has, then a group that's never counted in full, and last a `--case`
+  that the layout doesn't have.
+- `--case` takes the next argument as the name, even if it begins with a dash, and `--case=idle` works
+  too. An empty name is a wrong command line, and so is giving the option twice with the same name.
 - A standard may be given 0 parts of a load, but has to be in the layout, and some standard has to get more.
 - A standard's name can't have a colon. Its line may come before or after the loads that name it.
 - A force may have a plus sign, a bare point or an exponent, as in `+500N`, `.5kN` or `5e2N`.
