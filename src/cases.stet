@@ -8,15 +8,25 @@ import ./takedown {
 
 part proofs/cases
 
-// Why a layout's groups and its cases don't fit together.
-pub type Mismatch = unknown_group(line: Int, group: Text) | never_in_full(line: Int, group: Text)
+// Why a layout's cases don't fit its groups, or the case that was asked for.
+pub type Mismatch =
+  | unknown_group(line: Int, group: Text)
+  | never_in_full(line: Int, group: Text)
+  | unknown_case(name: Text)
 
 // The legs that are over their limits in one case, in the standards' order.
 pub data Outcome { case: Text, overloaded: List<Text> }
 
 // Each standard's leg in its worst case, by name, and each case's outcome, both in the layout's
 // order. If there are no cases, the legs are under every load in full.
-pub data Findings { legs: Map<Text, Leg>, cases: List<Outcome> }
+pub data Findings {
+  legs: Map<Text, Leg>,
+  cases: List<Outcome>,
+
+  // The same legs in the case that was asked for, if one was. They may pass when the scaffold
+  // doesn't, so a verdict never comes from these.
+  in_chosen_case: Map<Text, Leg>? = none,
+}
 
 // For each group, its percentage in each case that lists it, by the case's position.
 type Listings = Map<Text, Map<Int, Percent>>
@@ -83,9 +93,14 @@ spec fn is_outcome_of(outcome: Outcome, case: Case, layout: Layout, names: [Text
     and outcome.overloaded == names.filter(name => overloads(case, layout, name))
 }
 
-// Checks every case of a layout, or if it has none, every load at once.
-pub fn check(layout: Layout) -> Findings {
-  claim succeeds == (is_complete(layout) and are_groups_known(layout) and are_loads_counted(layout))
+// Checks every case of a layout, or if it has none, every load at once. If a case is chosen by its
+// name, it also finds each leg in that one.
+pub fn check(layout: Layout, chosen: Text? = none) -> Findings {
+  claim succeeds
+    == (is_complete(layout)
+      and are_groups_known(layout)
+      and are_loads_counted(layout)
+      and (chosen is none or any case in layout.cases { case.name == chosen }))
 
   // Each standard has a leg, in the layout's order and with that standard's limit.
   claim if succeeds { result.legs.keys() == layout.standards.keys() }
@@ -149,9 +164,10 @@ pub fn check(layout: Layout) -> Findings {
   refuse_unknown_groups(layout)
   listings = listings_of(layout.cases)
   refuse_loads_never_in_full(layout.loads, listings)
+  in_chosen_case = chosen.map(name => legs_in(case_named(name, layout.cases), legs))
   if layout.cases.is_empty() { return Findings { legs, cases: [] } }
 
-  findings = worst_cases(layout, legs, listings)
+  findings = Findings { ..worst_cases(layout, legs, listings), in_chosen_case }
   prove every case in layout.cases {
     carried_in(case, layout.loads, layout.standards.keys()) * 100_000
       >= weight_in(case, layout.loads)
@@ -172,6 +188,17 @@ pub fn check(layout: Layout) -> Findings {
   }
 
   findings
+}
+
+fn case_named(name: Str, cases: [Case]) -> read Case {
+  cases.first_where(case => case.name == name) else fail Mismatch.unknown_case(name)
+}
+
+// Given the legs under every load in full, returns the same legs in one case.
+fn legs_in(case: Case, legs: Map<Text, Leg>) -> Map<Text, Leg> {
+  var in_case = Map<Text, Leg>()
+  for name, leg in legs { in_case[name] = leg.in_case(case) }
+  in_case
 }
 
 // Given the legs under every load in full, finds each one's worst case. Its claims are those of

@@ -2,7 +2,9 @@ import ./parser
 
 const one_bay = "standard A limit 10kN\nbay west weight 1kN on A:1\n"
 
-fn check_with(lines: Str) -> Findings { check(parser.parse("{one_bay}{lines}")) }
+fn check_with(lines: Str, chosen: Text? = none) -> Findings {
+  check(parser.parse("{one_bay}{lines}"), chosen)
+}
 
 test "a group that's never counted in full stops the check, at its first load" {
   loads = """
@@ -79,4 +81,53 @@ test "a case's total may be larger than any one number" {
   heaviest = "tie level 1 load 9223372036854775.807N group g on A:{Int.max_value()}\n"
   expect check_with("{heaviest.repeat(200)}case most g:1000%").legs["A"].total
     == i128(92_233_720_368_547_759) * 200 + 1000
+}
+
+const two_winds = """
+  standard B limit 10kN
+  tie level 1 load 301N group north on A:2 B:1
+  tie level 2 load 301N group south on A:1 B:2
+  case gust north:150%
+  case gale south:100% north:25%
+  case idle
+  """
+
+fn legs_asked_for(lines: Str, case: Text) -> Map<Text, Leg> {
+  check_with(lines, case).in_chosen_case else panic("a case was chosen")
+}
+
+test "finds every leg in the chosen case, even where it has a worse one" {
+  (case, totals) = each(("gust", [1301, 151]), ("gale", [1152, 227]), ("idle", [1000, 0]))
+  legs = legs_asked_for(two_winds, case)
+  expect legs.keys() == ["A", "B"]
+  expect legs.map((_, leg) => leg.total) == totals.map(total => i128(total))
+  expect legs.all((_, leg) => leg.case == case)
+}
+
+test "a leg is the same in a case that's chosen as when that case is its worst" {
+  worst = check_with(two_winds).legs
+  expect legs_asked_for(two_winds, "gust")["A"] == worst["A"]
+  expect legs_asked_for(two_winds, "gale")["B"] == worst["B"]
+}
+
+test "choosing a case changes none of the other findings" {
+  findings = check_with(two_winds, each("gust", "gale", "idle"))
+  expect Findings { ..findings, in_chosen_case: none } == check_with(two_winds)
+}
+
+test "the chosen name has to be a case's, spelled exactly" {
+  name = each("Idle", "idl", "idle ", "idle\u{200b}", "north", "west", "A")
+  expect check_with(each(two_winds, ""), name) fails Mismatch.unknown_case(name)
+}
+
+test "a flaw in the layout stops the check whichever case is chosen" {
+  chosen = each("idle", "missing")
+  expect check_with(
+    "tie level 1 load 1N group g on A:1\ncase idle",
+    chosen,
+  ) fails Mismatch.never_in_full(3, "g")
+  expect check_with("case idle\ncase gale storm:100%", chosen) fails Mismatch.unknown_group(
+    4,
+    "storm",
+  )
 }

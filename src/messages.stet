@@ -44,5 +44,6 @@ pub fn for_mismatch(mismatch: Mismatch) -> Text {
   match mismatch {
     :unknown_group(line, group) => "line {line}: this case lists group {group}, which no load has"
     :never_in_full(line, group) => "line {line}: no case counts group {group} at 100% or more"
+    :unknown_case(name) => "the layout has no case named '{name}'"
   }
 }
