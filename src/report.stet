@@ -6,13 +6,21 @@ import ./shares { Force }
 import ./takedown { Leg, Share, all_within_limits, overloaded }
 
 pub fn render(findings: Findings) -> Text {
+  // The verdict is on the whole scaffold, whichever case is shown.
   claim result.ends_with("\n{verdict(findings.legs)}\n")
 
   var report = ""
-  for name, leg in findings.legs { report.add("{heading(name, leg)}\n{breakdown(leg)}\n") }
-  if not findings.cases.is_empty() { report.add("{case_table(findings.cases)}\n") }
+  for name, leg in shown_legs(findings) { report.add("{heading(name, leg)}\n{breakdown(leg)}\n") }
+  if findings.in_chosen_case is none and not findings.cases.is_empty() {
+    report.add("{case_table(findings.cases)}\n")
+  }
+
   report.add("{summary(findings)}\n{verdict(findings.legs)}\n")
   report
+}
+
+fn shown_legs(findings: Findings) -> read Map<Text, Leg> {
+  findings.in_chosen_case else findings.legs
 }
 
 fn heading(name: Str, leg: Leg) -> Text {
@@ -119,14 +127,14 @@ fn summary(findings: Findings) -> Text {
   var headings: List<Text> = ["Standard", "Total (N)", "Limit (N)", "Result"]
   var alignments: List<unicode.Align> = [:left, :right, :right, :left]
   if not findings.cases.is_empty() {
-    headings.insert(1, "Worst case")
+    headings.insert(1, if findings.in_chosen_case is none { "Worst case" } else { "Case" })
     alignments.insert(1, :left)
   }
 
-  table_of(headings, summary_rows(findings.legs), alignments)
+  table_of(headings, summary_rows(shown_legs(findings)), alignments)
 }
 
-// Whether a row of the summary gives this leg's name, any worst case, its total, limit and result.
+// Whether a row of the summary gives this leg's name, any case, its total, limit and result.
 spec fn shows_leg(row: [Text], name: Str, leg: Leg) -> Bool {
   row.size == (if leg.case is none { 4 } else { 5 })
     and row[0] == name

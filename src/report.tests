@@ -1,7 +1,9 @@
 import ./cases
 import ./parser
 
-fn report_on(text: Str) -> Text { render(cases.check(parser.parse(text))) }
+fn report_on(text: Str, chosen: Text? = none) -> Text {
+  render(cases.check(parser.parse(text), chosen))
+}
 
 test "shows each share, each total and the legs that are overloaded" {
   layout = """
@@ -63,4 +65,36 @@ test "adds the shares from the top of the standard down" {
     level -1, tie                  2         1   1/1          1                121
 
     """)
+}
+
+test "a chosen case gives the figures, and every case gives the verdict" {
+  layout = """
+    standard A limit 10N
+    standard B limit 10N
+    standard C limit 10N
+    bay west weight 20N on A:1 B:3
+    tie level 1 load 11N group storm on C:1
+    case gale storm:100%
+    case idle
+    """
+  expect report_on(layout, "idle") == """
+    Standard A, case idle
+    From                  Line  Load (N)  Factor  Part  Share (N)  Running total (N)
+    bay west, own weight     4        20    100%   1/4          5                  5
+
+    Standard B, case idle
+    From                  Line  Load (N)  Factor  Part  Share (N)  Running total (N)
+    bay west, own weight     4        20    100%   3/4         15                 15
+
+    Standard C, case idle
+    Nothing bears on it.
+
+    Standard  Case  Total (N)  Limit (N)  Result
+    A         idle          5         10  passes
+    B         idle         15         10  OVERLOADED by 5 N
+    C         idle          0         10  passes
+
+    FAIL: 2 legs are overloaded: B, C
+
+    """
 }
