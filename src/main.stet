@@ -1,4 +1,4 @@
-// legload FILE
+// legload [--case NAME] FILE
 //
 // Reads a scaffold's layout, and prints the load on each of its legs.
 import cli
@@ -17,9 +17,10 @@ import ./takedown
 // 3 if the report couldn't be written, and 141 if its reader went away, as head does.
 data Options {
   file: cli.FileOrDash,  // the layout, or - for standard input
-}
+  case: cli.AnyText?,    // show each leg in this case; the verdict and exit code cover every case
+} where case?.text() != "", "--case needs a case's name"
 
-Options is cli.Cli { file as "FILE" }
+Options is cli.Cli { file as "FILE", case as "--case NAME" }
 
 const exit_passed: u8 = 0
 const exit_overloaded: u8 = 1
@@ -28,13 +29,13 @@ const exit_report_lost: u8 = 3
 
 type NotUtf8 {}
 
-fn check_file(file: cli.FileOrDash) -> cases.Findings {
-  // The findings are those of the text that was read.
+fn check_file(file: cli.FileOrDash, chosen: Text?) -> cases.Findings {
+  // The findings are those of the text that was read, and of the case that was chosen.
   claim if succeeds {
     any io.Reader.read_all(_, _) returned contents {
       any parser.parse(text) returned layout {
-        text.bytes == contents and any cases.check(given) returned findings {
-          identical(given, layout) and identical(findings, result)
+        text.bytes == contents and any cases.check(given, name) returned findings {
+          identical(given, layout) and name == chosen and identical(findings, result)
         }
       }
     }
@@ -56,7 +57,7 @@ fn check_file(file: cli.FileOrDash) -> cases.Findings {
 
   contents = io.reader_or_stdin(file.path()).read_all()
   text = contents.utf8() else fail NotUtf8 {}
-  cases.check(parser.parse(text))
+  cases.check(parser.parse(text), chosen)
 }
 
 fn report_error(exit_code: u8, message: Str) -> u8 {
@@ -65,9 +66,10 @@ fn report_error(exit_code: u8, message: Str) -> u8 {
 
 fn main() -> u8 {
   // The numbers here are the README's. Once there are totals, the report on them is all that's
-  // printed and the exit code is their verdict, unless the report couldn't be written.
+  // printed, unless it couldn't be written. The exit code is the verdict on each leg's worst case,
+  // whichever case is shown.
   claim check_file.calls.size <= 1
-  claim every check_file(_) returned findings {
+  claim every check_file(_, _) returned findings {
     if io.with_stdout failed _ {
       result == 3
     } else {
@@ -82,8 +84,8 @@ fn main() -> u8 {
   // Only the command line itself, as with --help, keeps the check from being run.
   claim check_file called or cli.read<Options> failed _
 
-  options = cli.read<Options>("legload") catch e { return cli.report(e) }
-  findings = check_file(options.file) catch e {
+  options = cli.read<Options>("legload", reject_repeats: true) catch e { return cli.report(e) }
+  findings = check_file(options.file, options.case?.text()) catch e {
     message: Text = match e {
       io.Error(reason) => "{reason}"
       NotUtf8(_) => "the layout isn't UTF-8 text"

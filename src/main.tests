@@ -461,3 +461,206 @@ test "without cases, there's no factor, no table of cases and no worst case" wit
     expect check(layout) == CommandResult { exit_code: 1, stdout: report }
   })
 }
+
+const site = """
+  standard A1 limit 6kN
+  standard B1 limit 6kN
+  standard C1 limit 1kN
+  bay west weight 1801N on A1:1 B1:1
+  deck west level 1 load 4kN group lift1 on A1:3 B1:1
+  deck west level 2 load 3001N group lift2
+  tie level 2 load 333N group storm on A1:1 C1:2
+  case top lift2:100% lift1:50%
+  case bottom lift1:100%
+  case gale storm:150% lift2:25%
+  case idle
+  """
+
+const overloaded_site = """
+  standard A1 limit 3800N
+  standard B1 limit 3000.5N
+  standard A2 limit 9kN
+  bay west weight 1800N on A1:1 B1:1 A2:1
+  deck west level 1 load 6kN group lift1 on A1:4 B1:3
+  deck west level 2 load 9kN group lift2
+  case top lift2:100% lift1:50%
+  case bottom lift1:100%
+  """
+
+test "--case shows every leg in that case, even one that carries nothing in it" with scenarios {
+  report = """
+    Standard A1, case idle
+    From                  Line  Load (N)  Factor  Part  Share (N)  Running total (N)
+    bay west, own weight     4      1801    100%   1/2        901                901
+
+    Standard B1, case idle
+    From                  Line  Load (N)  Factor  Part  Share (N)  Running total (N)
+    bay west, own weight     4      1801    100%   1/2        901                901
+
+    Standard C1, case idle
+    Nothing bears on it.
+
+    Standard  Case  Total (N)  Limit (N)  Result
+    A1        idle        901       6000  passes
+    B1        idle        901       6000  passes
+    C1        idle          0       1000  passes
+
+    PASS: every leg is within its limit.
+
+    """
+  with_tool(() => {
+    write_file("site.layout", site)
+    expect run_command("--case idle site.layout") == CommandResult { exit_code: 0, stdout: report }
+  })
+}
+
+test "--case may follow a dash, and shows the case's factors" with scenarios {
+  report = """
+    Standard A1, case gale
+    From                                    Line  Load (N)  Factor  Part  Share (N)  Running total (N)
+    bay west, own weight                       4      1801    100%   1/2        901                901
+    level 2, deck in bay west, group lift2     6      3001     25%   1/2        376               1277
+    level 2, tie, group storm                  7       333    150%   1/3        167               1444
+
+    Standard B1, case gale
+    From                                    Line  Load (N)  Factor  Part  Share (N)  Running total (N)
+    bay west, own weight                       4      1801    100%   1/2        901                901
+    level 2, deck in bay west, group lift2     6      3001     25%   1/2        376               1277
+
+    Standard C1, case gale
+    From                       Line  Load (N)  Factor  Part  Share (N)  Running total (N)
+    level 2, tie, group storm     7       333    150%   2/3        333                333
+
+    Standard  Case  Total (N)  Limit (N)  Result
+    A1        gale       1444       6000  passes
+    B1        gale       1277       6000  passes
+    C1        gale        333       1000  passes
+
+    PASS: every leg is within its limit.
+
+    """
+  with_tool(() => {
+    expect run_command("- --case gale", input: site)
+      == CommandResult { exit_code: 0, stdout: report }
+  })
+}
+
+test "--case may follow the file, and gives each leg's result in that case" with scenarios {
+  report = """
+    Standard A1, case bottom
+    From                                    Line  Load (N)  Factor  Part  Share (N)  Running total (N)
+    bay west, own weight                       4      1800    100%   1/3        600                600
+    level 1, deck in bay west, group lift1     5      6000    100%   4/7       3429               4029
+
+    Standard B1, case bottom
+    From                                    Line  Load (N)  Factor  Part  Share (N)  Running total (N)
+    bay west, own weight                       4      1800    100%   1/3        600                600
+    level 1, deck in bay west, group lift1     5      6000    100%   3/7       2572               3172
+
+    Standard A2, case bottom
+    From                  Line  Load (N)  Factor  Part  Share (N)  Running total (N)
+    bay west, own weight     4      1800    100%   1/3        600                600
+
+    Standard  Case    Total (N)  Limit (N)  Result
+    A1        bottom       4029       3800  OVERLOADED by 229 N
+    B1        bottom       3172     3000.5  OVERLOADED by 172 N
+    A2        bottom        600       9000  passes
+
+    FAIL: 2 legs are overloaded: A1, B1
+
+    """
+  with_tool(() => {
+    write_file("site.layout", overloaded_site)
+    expect run_command("site.layout --case bottom")
+      == CommandResult { exit_code: 1, stdout: report }
+  })
+}
+
+test "--case may come before a dash, and name the legs' worst case" with scenarios {
+  report = """
+    Standard A1, case top
+    From                                    Line  Load (N)  Factor  Part  Share (N)  Running total (N)
+    bay west, own weight                       4      1800    100%   1/3        600                600
+    level 2, deck in bay west, group lift2     6      9000    100%   1/3       3000               3600
+    level 1, deck in bay west, group lift1     5      6000     50%   4/7       1715               5315
+
+    Standard B1, case top
+    From                                    Line  Load (N)  Factor  Part  Share (N)  Running total (N)
+    bay west, own weight                       4      1800    100%   1/3        600                600
+    level 2, deck in bay west, group lift2     6      9000    100%   1/3       3000               3600
+    level 1, deck in bay west, group lift1     5      6000     50%   3/7       1286               4886
+
+    Standard A2, case top
+    From                                    Line  Load (N)  Factor  Part  Share (N)  Running total (N)
+    bay west, own weight                       4      1800    100%   1/3        600                600
+    level 2, deck in bay west, group lift2     6      9000    100%   1/3       3000               3600
+
+    Standard  Case  Total (N)  Limit (N)  Result
+    A1        top        5315       3800  OVERLOADED by 1515 N
+    B1        top        4886     3000.5  OVERLOADED by 1886 N
+    A2        top        3600       9000  passes
+
+    FAIL: 2 legs are overloaded: A1, B1
+
+    """
+  with_tool(() => {
+    expect run_command("--case top -", input: overloaded_site)
+      == CommandResult { exit_code: 1, stdout: report }
+  })
+}
+
+test "choosing a case that passes doesn't pass a scaffold that fails in another" with scenarios {
+  with_tool(() => {
+    outcome = run_command("--case idle -", input: "{overloaded_site}\ncase idle")
+    expect outcome.exit_code == 1 and outcome.stderr == ""
+    expect not outcome.stdout.contains("OVERLOADED")
+    expect outcome.stdout.ends_with("\nFAIL: 2 legs are overloaded: A1, B1\n")
+  })
+}
+
+test "a name that isn't a case's stops the check" with scenarios {
+  with_tool(() => {
+    write_file("site.layout", site)
+    expect run_command("--case storm site.layout")
+      == stopped("the layout has no case named 'storm'")
+    expect run_command("--case idle\u{200b} site.layout")
+      == stopped("the layout has no case named 'idle<U+200B>'")
+    expect run_command(
+      "--case idle -",
+      input: "standard A1 limit 4kN\nbay west weight 1800N on A1:1\n",
+    ) == stopped("the layout has no case named 'idle'")
+  })
+}
+
+test "any name that a case can have can be chosen" with scenarios {
+  name = each("-north", "-", "--", "--help", "a=b", "\u{d6}")
+  with_tool(() => {
+    write_file("layout", "{one_leg}case idle\ncase {name}")
+    outcome = run_command("--case {name} layout")
+    expect outcome.exit_code == 0 and outcome.stdout.starts_with("Standard A, case {name}\n")
+    expect run_command("layout --case={name}") == outcome
+  })
+}
+
+test "--case twice, or with no name, is a wrong command line" with scenarios {
+  (arguments, complaint) = each(
+    ("--case top --case idle site.layout", "--case was given twice"),
+    ("--case top site.layout --case=top", "--case was given twice"),
+    ("site.layout --case", "--case needs a value"),
+    ("--case '' site.layout", "--case needs a case's name"),
+    ("--case= site.layout", "--case needs a case's name"),
+    ("--case site.layout", "too few arguments"),
+  )
+  with_tool(() => {
+    write_file("site.layout", site)
+    outcome = run_command(arguments)
+    expect outcome.exit_code == 2 and outcome.stdout == ""
+    expect outcome.stderr.contains(complaint)
+  })
+}
+
+test "--help describes --case" with scenarios {
+  with_tool(() => {
+    expect run_command("--help").stdout.contains("--case NAME  show each leg in this case")
+  })
+}
