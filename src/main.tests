@@ -236,6 +236,25 @@ test "every row of the report, and the exit code, match a simple model" (drawn: 
   })
 }
 
+test "with --case, every row and the exit code match the model too" (
+  scaffold: model.Scaffold,
+  number: u8,
+) with scenarios {
+  chosen = scaffold.pick_case(number)
+  with_tool(() => {
+    outcome = run_command("--case c{chosen else 0} -", input: scaffold.layout())
+    if chosen is none {
+      expect outcome == stopped("the layout has no case named 'c0'")
+      return
+    }
+
+    expected = scaffold.expected(chosen)
+    expect outcome.stderr == ""
+    expect without_padding(outcome.stdout) == expected.report
+    expect outcome.exit_code == expected.exit_code
+  })
+}
+
 // A line that stops the check wherever it's put, and what's said about it.
 table Flaw    | line: Str                             | message: Str {
   misspelled  | "Tie level 1 load 1N on A0:1"         | "'Tie' can't begin a line; use one of: standard, bay, deck, tie, case"

@@ -326,22 +326,29 @@ fn Scaffold.case_table(self, loads: [Load]) -> Text {
 // The report has one space between its columns.
 pub data Expected { report: Text, exit_code: Int }
 
-pub fn Scaffold.expected(self) -> Expected {
+// Returns the position of one of the cases, whatever the number, or none if there are no cases.
+pub fn Scaffold.pick_case(self, number: u8) -> Int? {
+  if @cases.is_empty() { none } else { Int(number) % @cases.size }
+}
+
+// With a chosen case, the figures are that case's, and the verdict is still on all of them.
+pub fn Scaffold.expected(self, chosen: Int? = none) -> Expected {
   loads = @loads()
   cases = @arrangements()
   var report = "", overloaded = List<Text>()
-  var summary = "Standard {@if_cases("Worst case ")}Total (N) Limit (N) Result\n"
+  case_heading = if chosen is none { "Worst case " } else { "Case " }
+  var summary = "Standard {@if_cases(case_heading)}Total (N) Limit (N) Result\n"
   for at, name in names {
-    worst = worst_for(loads, at, cases)
+    shown = chosen else worst_for(loads, at, cases)
     report.add(
-      "Standard {name}{@if_cases(", case c{worst}")}\n{@breakdown(loads, at, cases[worst])}\n"
+      "Standard {name}{@if_cases(", case c{shown}")}\n{@breakdown(loads, at, cases[shown])}\n"
     )
-    total = total_on(loads, at, cases[worst])
+    total = total_on(loads, at, cases[shown])
     limit = @limit_of(loads, at)
     over = total * 1000 - limit
     outcome: Text = if over > 0 { "OVERLOADED by {(over + 999) / 1000} N" } else { "passes" }
-    summary.add("{name} {@if_cases("c{worst} ")}{total} {decimal(limit, 3)} {outcome}\n")
-    if over > 0 { overloaded.push(name) }
+    summary.add("{name} {@if_cases("c{shown} ")}{total} {decimal(limit, 3)} {outcome}\n")
+    if cases.any(case => total_on(loads, at, case) * 1000 > limit) { overloaded.push(name) }
   }
 
   verdict: Text = match overloaded {
@@ -350,6 +357,6 @@ pub fn Scaffold.expected(self) -> Expected {
     else => "FAIL: {overloaded.size} legs are overloaded: {overloaded.join(", ")}"
   }
 
-  report.add(@case_table(loads))
+  if chosen is none { report.add(@case_table(loads)) }
   Expected { report: "{report}{summary}\n{verdict}\n", exit_code: Int(overloaded.size > 0) }
 }

@@ -24,3 +24,12 @@ code=0
 [ "$(grep -c '^l[a-z]*[0-9]*  *passes$' out)" = 10019 ]
 grep -q '^landing5000  *overloads B5000$' out
 grep -q '^B5000  *landing5000  *3020  *3000  OVERLOADED by 20 N$' out
+
+# With only bay 0's pallet on the scaffold every row passes, but the verdict is still on every case.
+code=0
+"$PROGRAM" --case landing0 layout > out || code=$?
+[ "$code" = 1 ]
+[ "$(tail -n 1 out)" = 'FAIL: 1 leg is overloaded: B5000' ]
+[ "$(grep -c '^Standard [AB][0-9]*, case landing0$' out)" = 20002 ]
+[ "$(grep -c ' landing0  *500  *3000  passes$' out)" = 19998 ]
+grep -q '^B0  *landing0  *2250  *3000  passes$' out
