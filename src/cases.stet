@@ -1,4 +1,5 @@
 // Load cases: each counts some groups of loads at its own percentages, and leaves the rest out.
+import ./grammar { are_cases_distinct }
 import ./layout { Case, Layout, Load }
 import ./shares { Parts, Percent, in_full, rounded_share }
 import ./takedown {
@@ -71,13 +72,25 @@ spec fn are_shares_in(case: Case, shares: [Share], loads: [Load], name: Str) -> 
   }
 }
 
+// Whether a leg is the named standard's in this case, and says so.
+spec fn is_in_case(leg: Leg, case: Case, loads: [Load], name: Str) -> Bool {
+  leg.case == case.name
+    and leg.total == total_in(case, loads, name)
+    and are_shares_in(case, leg.shares, loads, name)
+}
+
 // Whether a leg is the named standard's in one of the cases, and every case before that is lighter.
 spec fn is_in_first_case(leg: Leg, layout: Layout, name: Str) -> Bool {
   any at, case in layout.cases {
-    leg.case == case.name
-      and leg.total == total_in(case, layout.loads, name)
-      and are_shares_in(case, leg.shares, layout.loads, name)
+    is_in_case(leg, case, layout.loads, name)
       and every earlier in layout.cases[..at] { total_in(earlier, layout.loads, name) < leg.total }
+  }
+}
+
+// Whether there's a leg for each standard, in the layout's order, with its limit and in this case.
+spec fn are_legs_in(case: Case, legs: Map<Text, Leg>, layout: Layout) -> Bool {
+  legs.keys() == layout.standards.keys() and every name, leg in legs {
+    layout.standards.get(name)?.limit == leg.limit and is_in_case(leg, case, layout.loads, name)
   }
 }
 
@@ -159,12 +172,30 @@ pub fn check(layout: Layout, chosen: Text? = none) -> Findings {
     }
   }
 
+  // If a case is chosen, and only then, every leg is also given in that case.
+  claim if succeeds { (result.in_chosen_case is none) == (chosen is none) }
+  claim if succeeds and result.in_chosen_case is some(shown) {
+    any case in layout.cases { case.name == chosen and are_legs_in(case, shown, layout) }
+  }
+
+  // A leg is the same in a case that's chosen as when that case is its worst.
+  claim if succeeds and are_cases_distinct(layout.cases) and result.in_chosen_case is some(shown) {
+    every name, worst in result.legs {
+      if worst.case == chosen { shown[name] == worst }
+    }
+  }
+
+  // A leg that's shown as overloaded in the chosen case is never under a PASS.
+  claim if succeeds and all_within_limits(result.legs) and result.in_chosen_case is some(shown) {
+    all_within_limits(shown)
+  }
+
   // This takes every load, so a gap stops the check whichever cases the load is in.
   legs = take_down(layout)
   refuse_unknown_groups(layout)
   listings = listings_of(layout.cases)
   refuse_loads_never_in_full(layout.loads, listings)
-  in_chosen_case = chosen.map(name => legs_in(case_named(name, layout.cases), legs))
+  in_chosen_case = chosen.map(name => legs_in(case_named(name, layout.cases), layout, legs))
   if layout.cases.is_empty() { return Findings { legs, cases: [] } }
 
   findings = Findings { ..worst_cases(layout, legs, listings), in_chosen_case }
@@ -195,10 +226,28 @@ fn case_named(name: Str, cases: [Case]) -> read Case {
 }
 
 // Given the legs under every load in full, returns the same legs in one case.
-fn legs_in(case: Case, legs: Map<Text, Leg>) -> Map<Text, Leg> {
-  var in_case = Map<Text, Leg>()
-  for name, leg in legs { in_case[name] = leg.in_case(case) }
-  in_case
+fn legs_in(case: Case, layout: Layout, legs: Map<Text, Leg>) -> Map<Text, Leg> {
+  proved require legs.keys() == layout.standards.keys()
+  proved require every name, leg in legs {
+    layout.standards.get(name)?.limit == leg.limit and are_shares_of(leg.shares, layout.loads, name)
+  }
+
+  claim are_legs_in(case, result, layout)
+
+  var factored_legs = Map<Text, Leg>()
+  for name, leg in legs {
+    invariant factored_legs.keys() + _rest.keys() == legs.keys()
+    invariant every done, each in factored_legs {
+      layout.standards.get(done)?.limit == each.limit and is_in_case(each, case, layout.loads, done)
+    }
+
+    factored = leg.in_case(case)
+    proof totals_agree(case, leg.shares, layout.loads, name)
+    proof shares_agree(case, factored.shares, leg.shares, layout.loads, name)
+    factored_legs[name] = factored
+  }
+
+  factored_legs
 }
 
 // Given the legs under every load in full, finds each one's worst case. Its claims are those of

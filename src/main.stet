@@ -78,6 +78,11 @@ fn main() -> u8 {
     }
   }
 
+  // The case that's looked for is the one on the command line.
+  claim before check_file(_, chosen) {
+    any cli.read<Options>(_) returned given { chosen == given.case?.text() }
+  }
+
   // A check that's stopped prints nothing.
   claim if check_file failed _ { result == 2 and io.printed() == [] }
 
