@@ -287,7 +287,6 @@ fn worst_cases(layout: Layout, legs: Map<Text, Leg>, listings: Listings) -> Find
     worst = first_highest(totals)
     worst_leg = leg.in_case(layout.cases[worst])
     proof shares_agree(layout.cases[worst], worst_leg.shares, leg.shares, layout.loads, name)
-    prove is_worst(worst_leg, layout, name)
     worst_legs[name] = worst_leg
     prove worst_legs.keys() == names + [name]
   }

@@ -68,6 +68,7 @@ proof fn no_load_is_hidden(layout: Layout, name: Str, total: Int) {
       if percent_in(case, load.group) >= 100 { total >= share_on(load, 100, name) }
     }
   } by {
+    // A case that counts a load at over 100% puts at least the full share on the leg.
     more_is_no_lighter(load, percent_in(case, load.group), name)
   }
 }
