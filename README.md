@@ -31,8 +31,8 @@ It lists each standard's shares from the top down, then the totals and the verdi
 
 | Exit code | Meaning |
 |-|-|
-| 0 | Every leg passes. `--help` exits with 0 too, and checks nothing. |
-| 1 | Some leg is overloaded. |
+| 0 | Every leg passes, in every case. `--help` exits with 0 too, and checks nothing. |
+| 1 | Some leg is overloaded, even if it isn't in the case that `--case` shows. |
 | 2 | The check was stopped, or the command line is wrong. It prints no totals, just the first problem that it found. |
 | 3 | The report couldn't be written, as on a full disk. |
 | 101, 102 | The program itself failed: `--help` couldn't be written or there's a bug (101), or memory ran out (102). |
@@ -110,6 +110,33 @@ Each leg is reported in its own worst case, which is the first of those that giv
 - The check stops if no case counts a group at 100% or more, if a case lists a group twice or one that
   no load has, if a case is given twice, or if two cases' or two groups' names differ but look the same.
 
+## The leg loads in one case
+
+To design the sole boards or check the slab, ask what every leg carries in one arrangement:
+
+    tmp/legload --case idle examples/moving_load.layout
+
+    Standard A1, case idle
+    From                  Line  Load (N)  Factor  Part  Share (N)  Running total (N)
+    bay west, own weight     5      1800    100%   1/2        900                900
+
+    Standard B1, case idle
+    From                  Line  Load (N)  Factor  Part  Share (N)  Running total (N)
+    bay west, own weight     5      1800    100%   1/2        900                900
+
+    Standard  Case  Total (N)  Limit (N)  Result
+    A1        idle        900       3800  passes
+    B1        idle        900       3800  passes
+
+    FAIL: 1 leg is overloaded: A1
+
+- Each total and result is that case's, so a total may be below the leg's worst.
+- **The verdict and the exit code still cover every case.** Here A1 passes when the scaffold is idle,
+  but two other cases overload it. Run without `--case` to see which.
+- The option may come before or after the file or `-`, but only once.
+- The name has to be spelled exactly as on its `case` line. If the layout has no such case, the check
+  stops. A group's name isn't a case's.
+
 ## Limits
 
 - A tie can't pull upward. A negative load is refused.
@@ -134,11 +161,12 @@ These are proved for every file that's read without a complaint:
   names differ but look the same. Deciding which names look the same is only tested, and letters
   from different alphabets always count as different.
 
-These are proved for every layout. Without cases, every load counts, at 100%.
+These are proved for every layout. Without cases, every load counts, at 100%. A leg's total is the one
+in its worst case, which is the one that's reported without `--case`.
 - There are totals exactly when the layout has a standard, every standard has a limit, every load
   gives some part to a standard and names none that's missing, every group that a case lists is some
-  load's, and every group counts at 100% or more in some case.
-- No case puts more on a leg than its reported total, and its worst case is the first that puts that much.
+  load's, every group counts at 100% or more in some case, and any name after `--case` is a case's.
+- No case puts more on a leg than its total, and its worst case is the first that puts that much.
 - Each share is the exact one rounded up: never below it, and less than a newton above.
 - A leg has one share for each load that names it and counts in its worst case, with that load's own
   line, source, group, weight, percentage and parts, and no other. Its total is their sum.
@@ -149,13 +177,17 @@ These are proved for every layout. Without cases, every load counts, at 100%.
   If every leg passes, no case overloads any.
 - A leg passes exactly when its rounded total is within its own limit. "OVERLOADED by" is the fewest
   whole newtons that would have to come off for it to pass.
+- With `--case`, every standard's leg is also worked out in the case of that name, with one share for
+  each load that names it and counts in that case, and no other. These add up to its total there.
+- If that case is a leg's worst, the two sets of figures are the same. If every leg passes in its worst
+  case, every leg passes in the chosen one.
 
 These are proved of the report and the exit code:
 - A leg's breakdown is made from one row for each of its shares, and the running total ends at the
-  leg's total. The summary is made from one row for each leg, with any worst case, its total, limit and result.
+  leg's total. The summary is made from one row for each leg, with any case, its total, limit and result.
 - The table of cases is made from one row for each case, which says `passes` exactly when it overloads no leg.
-- The report ends with PASS if every leg passes, and otherwise with FAIL. The exit code is then 0 or 1
-  to match, or 3 if writing the report failed.
+- With or without `--case`, the report ends with PASS if every leg passes in its worst case, and otherwise
+  with FAIL. The exit code is then 0 or 1 to match, or 3 if writing the report failed.
 - A stopped check exits with 2, and prints nothing to standard output.
 
 These are only tested:
@@ -163,12 +195,14 @@ These are only tested:
 - The report's wording: a breakdown's heading, how a load's source, group and weight and a limit are
   written, the order of a breakdown's rows, the names after FAIL and `overloads`, and putting the rows
   into tables under the right headings.
+- That the report shows the chosen case's legs with `--case`, and otherwise the worst cases' legs and
+  the table of cases.
 - The command line, opening the file that it names, and exit code 141, which comes from the runtime.
   So do 101 and 102, of which only the lost `--help` is tested.
 
 The tests use examples, a simple model that gives every row of the report on generated scaffolds, with
-cases and without, the same scaffolds with a flaw put in, damaged files, and a scaffold of 10,000 bays,
-with 10,020 cases and with none.
+cases, without them and with one chosen, the same scaffolds with a flaw put in, damaged files, and a
+scaffold of 10,000 bays, with 10,020 cases and with none.
 
 The proofs rely on Stet's library for what a line, a word, a number and a control character are. They
 cover runs that don't crash. Overflow is checked at run time, in sums that are wide enough for any file

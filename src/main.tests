@@ -59,6 +59,15 @@ test "the README's moving working load" with scenarios {
   })
 }
 
+test "the README's one chosen case" with scenarios {
+  with_tool(() => {
+    write_file("example", moving_load)
+    report = run_command("--case idle example").stdout
+    expect report.contains("\nA1        idle        900       3800  passes\n")
+    expect report.ends_with("\nFAIL: 1 leg is overloaded: A1\n")
+  })
+}
+
 test "a gap in the layout stops the check" with scenarios {
   with_tool(() => {
     expect check("") == stopped("the layout has no standards")
