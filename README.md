@@ -155,7 +155,8 @@ These are proved for every file that's read without a complaint:
 - Each line that isn't blank or a comment becomes exactly one standard, load or case, and there are no others.
 - That line is in one of the forms above, and its names, level, force (in N or kN), group, proportions
   and percentages are taken as written. So a line in any other form stops the check, and so does a
-  control character other than a tab.
+  control character other than a tab. A line is read only up to its first `#`, even one inside a name,
+  so `case top#2 lift1:100%` is a case named `top` that counts no group.
 - A deck without proportions takes its bay's, and one with its own names only its bay's standards.
 - No standard, bay or case is given twice, even under two names that look the same, and no two groups'
   names differ but look the same. Deciding which names look the same is only tested, and letters
@@ -163,42 +164,45 @@ These are proved for every file that's read without a complaint:
 
 These are proved for every layout. Without cases, every load counts, at 100%. A leg's total is the one
 in its worst case, which is the one that's reported without `--case`.
-- There are totals exactly when the layout has a standard, every standard has a limit, every load
-  gives some part to a standard and names none that's missing, every group that a case lists is some
-  load's, every group counts at 100% or more in some case, and any name after `--case` is a case's.
+- The check stops if any of these is so, and otherwise gives totals:
+  - The layout has no standards, or a standard has no limit.
+  - A load has no standard under it, or names one that isn't in the layout.
+  - A case lists a group that no load has, or no case counts some group at 100% or more.
+  - `--case` names a case that isn't in the layout.
 - No case puts more on a leg than its total, and its worst case is the first that puts that much.
 - Each share is the exact one rounded up: never below it, and less than a newton above.
-- A leg has one share for each load that names it and counts in its worst case, with that load's own
-  line, source, group, weight, percentage and parts, and no other. Its total is their sum.
-- A leg's total is at least its full share of any one load that's written.
+- A leg's total is the sum of one share from each load that names it and counts in its worst case.
+  Each share keeps its load's line, source, group, weight, percentage and parts.
+- The cases can't hide a load: a leg's total is at least its share of any one load at 100%.
 - In each case, the legs together carry at least all the weight that it counts. Without cases, that's
   all the weight that's written in the file.
 - The legs that a case overloads are exactly those over their limits in it, in the standards' order.
   If every leg passes, no case overloads any.
 - A leg passes exactly when its rounded total is within its own limit. "OVERLOADED by" is the fewest
   whole newtons that would have to come off for it to pass.
-- With `--case`, every standard's leg is also worked out in the case of that name, with one share for
-  each load that names it and counts in that case, and no other. These add up to its total there.
-- If that case is a leg's worst, the two sets of figures are the same. If every leg passes in its worst
-  case, every leg passes in the chosen one.
+- With `--case`, each leg's figure is the sum of one share from each load that names it and counts in
+  the chosen case.
+- A leg's figures in a case are the same whether that case was chosen or is its worst.
+- If the scaffold passes, every leg passes in the chosen case.
 
-These are proved of the report and the exit code:
-- A leg's breakdown is made from one row for each of its shares, and the running total ends at the
-  leg's total. The summary is made from one row for each leg, with any case, its total, limit and result.
-- The table of cases is made from one row for each case, which says `passes` exactly when it overloads no leg.
+These are proved of the verdict and the exit code:
 - With or without `--case`, the report ends with PASS if every leg passes in its worst case, and otherwise
   with FAIL. The exit code is then 0 or 1 to match, or 3 if writing the report failed.
 - A stopped check exits with 2, and prints nothing to standard output.
 
+Above the verdict, the rows are proved as they're worked out, but printing them is only tested:
+- A leg's breakdown has one row for each of its shares, and the running total ends at the leg's total.
+- The summary has one row for each leg, with its case if there are cases, its total, limit and result.
+- The table of cases has one row for each case, which says `passes` exactly when it overloads no leg.
+
 These are only tested:
 - That a sound file is accepted, and which problem and line a stopped check names.
-- The report's wording: a breakdown's heading, how a load's source, group and weight and a limit are
-  written, the order of a breakdown's rows, the names after FAIL and `overloads`, and putting the rows
-  into tables under the right headings.
-- That the report shows the chosen case's legs with `--case`, and otherwise the worst cases' legs and
-  the table of cases.
-- The command line, opening the file that it names, and exit code 141, which comes from the runtime.
-  So do 101 and 102, of which only the lost `--help` is tested.
+- That every row is printed, under the right heading, and that the figures are the chosen case's with
+  `--case` and each leg's worst without it.
+- How the report writes a load's source, group and weight and a leg's limit, the order of a breakdown's
+  rows, and which legs it names after FAIL and `overloads`.
+- Reading the command line, and opening the file that it names.
+- Exit code 141, and 101 when `--help` can't be written. Nothing tests 102, or 101 for a bug.
 
 The tests use examples, a simple model that gives every row of the report on generated scaffolds, with
 cases, without them and with one chosen, the same scaffolds with a flaw put in, damaged files, and a
