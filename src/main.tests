@@ -692,3 +692,31 @@ test "--help describes --case" with scenarios {
     expect run_command("--help").stdout.contains("--case NAME  show each leg in this case")
   })
 }
+
+// The README's moving working load, with limits that let it pass. It has ten lines.
+const three_lifts = """
+  standard A1 limit 4000N
+  standard B1 limit 4000N
+  bay west weight 1800N on A1:1 B1:1
+  deck west level 1 load 4kN group lift1 on A1:3 B1:1
+  deck west level 2 load 3kN group lift2
+  deck west level 3 load 3kN group lift3
+  case top lift3:100% lift2:50%
+  case middle lift2:100% lift1:50%
+  case bottom lift1:100%
+  case idle
+  """
+
+test "a # that doesn't begin a comment stops the check" with scenarios {
+  (line, word) = each(
+    ("case handover#1 lift1:100% lift2:100%", "handover#1"),
+    ("standard C1 limit 4kN# tube", "4kN#"),
+    ("standard C1 limit 4kN\u{a0}# tube", "4kN<U+00A0>#"),
+    ("tie level 1 load 1N on A1:1#B1:1 # shared", "A1:1#B1:1"),
+  )
+  advice = "a comment begins with # at the start of a line, or after a space or a tab"
+  with_tool(() => {
+    expect check("{three_lifts}\n{line}\n")
+      == stopped("line 11: '{word}' has a #, and a word can't; {advice}")
+  })
+}
