@@ -4,8 +4,16 @@ import ./layout { Case, Load, Standard }
 import ./shares { Force, Parts, Percent }
 import ./spelling
 
-// The words of a line, up to any comment.
-pub spec fn words_of(content: [u8]) -> List<List<u8>> { content.cut('#').0.word_list() }
+// The words of a line, each of them whole, up to any that begins a comment.
+pub spec fn words_of(content: [u8]) -> List<List<u8>> {
+  words = content.word_list()
+  words[..(words.find_where(word => word.starts_with("#")) else words.size)]
+}
+
+// Whether a line has no # outside its comment.
+pub spec fn has_no_stray_hash(content: [u8]) -> Bool {
+  every word in words_of(content) { not word.has('#') }
+}
 
 pub spec fn is_standard_line(content: [u8]) -> Bool { words_of(content).first() == "standard" }
 

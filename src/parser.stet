@@ -116,6 +116,11 @@ pub fn parse(text: Str) -> Layout {
     every content in text.lines() { grammar.is_plain(content) }
   }
 
+  // No word is cut short at a #, and no comment is taken for part of a word.
+  claim if succeeds {
+    every content in text.lines() { grammar.has_no_stray_hash(content) }
+  }
+
   var draft = Draft {}
   lines = text.lines()
   for at, content in lines {
@@ -141,6 +146,7 @@ pub fn parse(text: Str) -> Layout {
 
     invariant draft.loads.sum(load => load.weight.units) == grammar.weight_in(lines[..at])
     invariant every done in lines[..at] { grammar.is_plain(done) }
+    invariant every done in lines[..at] { grammar.has_no_stray_hash(done) }
 
     line = at + 1
     draft.read_line(line, content) catch mistake { fail BadLine { line, mistake } }
@@ -203,7 +209,9 @@ fn Draft.read_line(edit self, line: Int, content: Str) {
       == (old @loads).sum(load => load.weight.units) + grammar.weight_on(content)
   }
 
-  claim if succeeds { grammar.is_plain(content) }
+  claim if succeeds {
+    grammar.is_plain(content) and grammar.has_no_stray_hash(content)
+  }
 
   refuse_control_characters(content)
   (statement, _comment) = content.cut('#')
