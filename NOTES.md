@@ -23,6 +23,7 @@ A layout without cases is checked once, with every load at 100%, and these hold 
 8. A line that can't be understood stops the check. It's never skipped or guessed at.
 9. The report shows where every newton of a reported total came from.
 10. A leg's figures in a case are the same whether that case was asked for or is shown as its worst.
+11. No word is ever cut short at a `#`.
 
 ## Other rules that a user would notice
 - A layout with no standards stops the check. A standard with nothing on it passes, but still needs a limit.

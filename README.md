@@ -42,7 +42,8 @@ No code above 2 says anything about the verdict.
 
 ## The layout file
 
-Each line gives one standard, one load or one case, and `#` begins a comment.
+Each line gives one standard, one load or one case. A `#` begins a comment at the start of a line, or
+after a space or a tab. Outside a comment, any other `#` stops the check, as in `top#2` or `4kN# tube`.
 
     standard A1 limit 12kN                  # a leg, and its allowable load
     standard B1 limit 12kN
@@ -155,8 +156,9 @@ These are proved for every file that's read without a complaint:
 - Each line that isn't blank or a comment becomes exactly one standard, load or case, and there are no others.
 - That line is in one of the forms above, and its names, level, force (in N or kN), group, proportions
   and percentages are taken as written. So a line in any other form stops the check, and so does a
-  control character other than a tab. A line is read only up to its first `#`, even one inside a name,
-  so `case top#2 lift1:100%` is a case named `top` that counts no group.
+  control character other than a tab.
+- No word is cut short at a `#`. A line is read in whole words, up to the first that begins with `#`,
+  and none of those has a `#` in it.
 - A deck without proportions takes its bay's, and one with its own names only its bay's standards.
 - No standard, bay or case is given twice, even under two names that look the same, and no two groups'
   names differ but look the same. Deciding which names look the same is only tested, and letters

@@ -8,6 +8,10 @@ pub fn for_bad_line(bad: BadLine) -> Text { "line {bad.line}: {for_mistake(bad.m
 fn for_mistake(mistake: Mistake) -> Text {
   match mistake {
     :control_character => "there's a control character in this line"
+    :hash_in_word(word) => {
+      advice = "a comment begins with # at the start of a line, or after a space or a tab"
+      "'{word}' has a #, and a word can't; {advice}"
+    }
     :unknown_keyword(word) => {
       keywords = Keyword.all.map(keyword => keyword.name).join(", ")
       "'{word}' can't begin a line; use one of: {keywords}"

@@ -17,6 +17,7 @@ pub type Kind = standard | bay | case | group
 
 pub type Mistake =
   | control_character
+  | hash_in_word(Text)
   | unknown_keyword(Text)
   | malformed(Keyword)
   | bad_force(Text)
@@ -214,8 +215,7 @@ fn Draft.read_line(edit self, line: Int, content: Str) {
   }
 
   refuse_control_characters(content)
-  (statement, _comment) = content.cut('#')
-  words = statement.words().list()
+  words = words_before_comment(content)
   first = words.first() else return
   keyword = Keyword.from_name(first) else fail Mistake.unknown_keyword(first)
   match keyword {
@@ -237,6 +237,18 @@ fn refuse_control_characters(content: Str) {
 
     if char != '\t' and char.is_unsafe_to_print() { fail Mistake.control_character }
   }
+}
+
+// A # inside a word could be meant as part of it or as a comment, and a wrong guess can lose a
+// load.
+fn words_before_comment(content: Str) -> List<Str> {
+  claim succeeds == grammar.has_no_stray_hash(content)
+  claim if succeeds { result == grammar.words_of(content) }
+
+  var words = content.words().list()
+  if words.find_where(word => word.starts_with("#")) is some(comment) { words.truncate(comment) }
+  if words.first_where(word => word.has('#')) is some(word) { fail Mistake.hash_in_word(word) }
+  words
 }
 
 fn Draft.read_standard(edit self, line: Int, words: [Str]) {

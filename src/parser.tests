@@ -21,8 +21,21 @@ test "reads standards and bays" {
 }
 
 test "comments, blank lines, tabs, CR LF and a byte-order mark are allowed" {
-  layout = parse("\u{feff}# north face\r\n\r\n\tstandard  A\tlimit 1N# tube\r\n")
+  layout = parse("\u{feff}# north face\r\n\r\n\tstandard  A\tlimit 1N\t# tube\r\n")
   expect layout.standards["A"] == Standard { line: 3, limit: 1 }
+}
+
+test "a # begins a comment at the start of a line or after a blank, and is refused anywhere else" {
+  line = each("\tcase top\tg:100%  h:50% ", "bay b weight 1N on A:1 B:2", "standard A limit 1N")
+  for at in 0..=line.size {
+    marked = "{line[..at]}#{line[at..]} # no#2"
+    if at == 0 or line[at - 1] is ' ' | '\t' {
+      expect mistake_in(marked) == mistake_in(line[..at])
+      if mistake_in(marked) is none { expect parse(marked) == parse(line[..at]) }
+    } else {
+      expect mistake_in(marked) is :hash_in_word(_)
+    }
+  }
 }
 
 test "a force is read exactly, in either unit" (millinewtons: Int) {
