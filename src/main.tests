@@ -720,3 +720,39 @@ test "a # that doesn't begin a comment stops the check" with scenarios {
       == stopped("line 11: '{word}' has a #, and a word can't; {advice}")
   })
 }
+
+test "a pasted hyphen can't split a group's load" with scenarios {
+  layout = """
+    standard A2 limit 4kN
+    bay west weight 1kN on A2:1
+    deck west level 1 load 2kN group lift-1
+    deck west level 1 load 2kN group lift\u{2011}1
+    case one lift-1:100%
+    case two lift\u{2011}1:100%
+    """
+  with_tool(() => {
+    expect check(layout) == stopped(
+      "line 4: group lift<U+2011>1 looks the same as group lift-1 above, but is spelled differently"
+    )
+  })
+}
+
+test "a curly apostrophe or a full-width name can't split a leg's load" with scenarios {
+  curly = """
+    standard A' limit 4kN
+    standard A\u{2019} limit 4kN
+    bay west weight 3kN on A':1
+    bay east weight 3kN on A\u{2019}:1
+    """
+  full_width = """
+    standard A2 limit 4kN
+    standard B2 limit 4kN
+    standard \u{ff21}\u{ff12} limit 4kN
+    bay west weight 6kN on A2:1 B2:1
+    bay east weight 3kN on \u{ff21}\u{ff12}:1
+    """
+  with_tool(() => {
+    expect check(curly) == stopped("line 2: standard A<U+2019> is given twice")
+    expect check(full_width) == stopped("line 3: standard \u{ff21}\u{ff12} is given twice")
+  })
+}
