@@ -85,13 +85,15 @@ test "a name can't be given twice" {
   expect mistake_in("bay west weight 1N on A:1 A:1") == :repeated_name(:standard, "A")
 }
 
-// Each of these looks unlike the others, and can be typed in two ways that look the same.
-table Letter | whole: Str | in_pieces: Str {
-  a          | "a"        | "a"
-  capital_a  | "A"        | "A"
-  a_ring     | "\u{e5}"   | "a\u{30a}"
-  a_umlaut   | "\u{e4}"   | "a\u{308}"
-  hangul     | "\u{ac00}" | "\u{1100}\u{1161}"
+// Each of these looks unlike the others, and can be typed in several ways that look the same.
+table Letter | ways: Str {
+  a          | "a \u{ff41}"
+  capital_a  | "A \u{ff21}"
+  a_ring     | "\u{e5} a\u{30a} \u{ff41}\u{30a}"
+  a_umlaut   | "\u{e4} a\u{308} \u{ff41}\u{308}"
+  hangul     | "\u{ac00} \u{1100}\u{1161}"
+  dash       | "- \u{2010} \u{2011} \u{2012} \u{2013} \u{2014} \u{2015} \u{2212} \u{ff0d}"
+  apostrophe | "' \u{2018} \u{2019} \u{2032} \u{ff07}"
 }
 
 table Hidden         | text: Str {
@@ -105,11 +107,12 @@ table Hidden         | text: Str {
   byte_order_mark    | "\u{feff}"
 }
 
-type Typed { letter: Letter, is_whole: Bool, before: Hidden, within: Hidden, after: Hidden }
+type Typed { letter: Letter, way: u8, before: Hidden, within: Hidden, after: Hidden }
 
 fn Typed.name(self) -> Text {
+  ways = @letter.ways.words().list()
   (first, rest) = unicode.split_prefix_where(
-    if @is_whole { @letter.whole } else { @letter.in_pieces },
+    ways[Int(@way) % ways.size],
     char => char is not '\u{308}' | '\u{30a}' | '\u{1161}',
   )
   "{@before.text}{first}{@within.text}{rest}2{@after.text}"
