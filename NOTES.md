@@ -29,9 +29,6 @@ A layout without cases is checked once, with every load at 100%, and these hold 
 - A layout with no standards stops the check. A standard with nothing on it passes, but still needs a limit.
 - A standard or a bay that's given twice stops the check, and so does a standard that's named twice
   in one load's proportions.
-- Two names count as one that's given twice if they differ only in invisible characters, in unusual
-  spaces such as the no-break space, or in how an accent was typed. A load still has to spell a name
-  exactly as the standard's or bay's own line does, and a case has to spell a group as its loads do.
 - Where two loads' groups differ but look the same, the later load's line is named.
 - A percentage is digits and then `%`. So `050%` is 50%, and `+50%`, `50.0%` and `5e1%` stop the check.
 - The word after `group` is always the group's name, even if it's `on`.
@@ -45,7 +42,7 @@ A layout without cases is checked once, with every load at 100%, and these hold 
 - A force may have a plus sign, a bare point or an exponent, as in `+500N`, `.5kN` or `5e2N`.
 - The file is UTF-8. A control character other than a tab stops the check, even in a comment, and so
   does a mark that changes the direction of text.
-- A message writes an invisible character or an unusual space as its code, as in `A2<U+200B>`.
+- A message writes a full-width form as it is, and not as a code, even a full-width dash or apostrophe.
 - Standards are reported in the file's order. Under each, the bays' own weights come first, as if they
   all acted at the top, and then decks and ties from the highest level down, in the file's order within a level.
 - "OVERLOADED by" is rounded up to a whole newton.

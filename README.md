@@ -58,6 +58,22 @@ after a space or a tab. Outside a comment, any other `#` stops the check, as in 
 - A name is one word, and case matters. A bay has to come before its decks.
 - A level is a whole number, and counts upward. Several decks or ties on one level all count.
 
+## Names that look the same
+
+A leg or a group under two names would have its load split. So the check stops if two standards, two
+bays, two cases or two groups have different names that look the same. Names look the same if they
+differ only in these ways, and **nothing else counts**:
+
+- invisible characters, and unusual spaces such as the no-break space;
+- how an accent was typed, or any other spelling that Unicode defines as the very same text (NFC);
+- the kind of dash: `-`, U+2010 to U+2015, and U+2212;
+- the kind of apostrophe: `'`, U+2018, U+2019 and U+2032;
+- a full-width form, U+FF01 to U+FF5E, and its plain character.
+
+A name that's spelled one way throughout is fine, and a load or a case has to spell a name exactly.
+Messages write invisible characters and those unusual spaces, dashes and apostrophes as codes, as in
+`lift<U+2011>1`.
+
 ## A moving working load
 
 Put the loads that come and go in groups, and write a case for each arrangement of them, as
@@ -148,7 +164,8 @@ To design the sole boards or check the slab, ask what every leg carries in one a
 - Nothing marks the end of a layout, so one that's cut short can pass without its lost loads or cases.
 - A point is always a decimal point, so `5.000N` is 5 N.
 - Names may use any alphabet. A Latin `A2` and a Cyrillic `А2` are two standards, so a leg that's
-  given both ways has its load split, and may pass. The same goes for a group.
+  given both ways has its load split, and may pass. The same goes for a group, and for any other
+  likeness that isn't listed above, such as `O` and `0`.
 
 ## What's proved, and what's only tested
 
@@ -161,8 +178,7 @@ These are proved for every file that's read without a complaint:
   and none of those has a `#` in it.
 - A deck without proportions takes its bay's, and one with its own names only its bay's standards.
 - No standard, bay or case is given twice, even under two names that look the same, and no two groups'
-  names differ but look the same. Deciding which names look the same is only tested, and letters
-  from different alphabets always count as different.
+  names differ but look the same. Deciding which names look the same is only tested.
 
 These are proved for every layout. Without cases, every load counts, at 100%. A leg's total is the one
 in its worst case, which is the one that's reported without `--case`.

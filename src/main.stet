@@ -61,7 +61,7 @@ fn check_file(file: cli.FileOrDash, chosen: Text?) -> cases.Findings {
 }
 
 fn report_error(exit_code: u8, message: Str) -> u8 {
-  io.report(exit_code, "legload: {system.unquoted_line(spelling.show_hidden(message))}")
+  io.report(exit_code, "legload: {system.unquoted_line(spelling.with_codes(message))}")
 }
 
 fn main() -> u8 {

@@ -756,3 +756,17 @@ test "a curly apostrophe or a full-width name can't split a leg's load" with sce
     expect check(full_width) == stopped("line 3: standard \u{ff21}\u{ff12} is given twice")
   })
 }
+
+test "a name with an unusual dash is fine, but a load or a case has to spell it exactly"
+    with scenarios {
+  leg = "standard A\u{2013}1 limit 9N\ntie level 1 load 1N group g-1 on A\u{2013}1:1"
+  with_tool(() => {
+    outcome = check("{leg}\ncase c\u{2032} g-1:100%")
+    expect outcome.exit_code == 0
+    expect outcome.stdout.starts_with("Standard A\u{2013}1, case c\u{2032}\n")
+    expect check("{leg}\ntie level 2 load 1N on A-1:1")
+      == stopped("line 3: this load is on standard A-1, which isn't in the layout")
+    expect check("{leg}\ncase c g\u{2212}1:100%")
+      == stopped("line 3: this case lists group g<U+2212>1, which no load has")
+  })
+}

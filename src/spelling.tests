@@ -32,3 +32,9 @@ test "in all of Unicode, just the dashes, apostrophes and full-width forms look 
     expect chars == "{plain}{odd}{full_width}"
   }
 }
+
+test "of the characters that can be seen, just the odd dashes and apostrophes are written as codes" {
+  coded = visible_chars().filter(char => with_codes("{char}") != "{char}")
+  expect coded == "{odd_dashes}{odd_apostrophes}".char_list().sorted()
+  expect with_codes("A\u{2019}\u{2212}1") == "A<U+2019><U+2212>1"
+}
