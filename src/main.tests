@@ -770,3 +770,52 @@ test "a name with an unusual dash is fine, but a load or a case has to spell it 
       == stopped("line 3: this case lists group g<U+2212>1, which no load has")
   })
 }
+
+test "a case that lists no group stops the check if its name has a %" with scenarios {
+  with_tool(() => {
+    expect check("{three_lifts}\ncase lift1=125%\n") == stopped(
+      "line 11: case 'lift1=125%' has a % but lists no group; expected a line like: case top lift2:100% lift1:50%"
+    )
+  })
+}
+
+test "the row of a case that lists no group says so, even if it overloads a leg" with scenarios {
+  layout = """
+    #north face, drawing S#3
+    standard A\u{2013}1 limit 4kN\t#tube
+    standard B1 limit 800N # a prop, type#2
+    bay west weight 1801N on A\u{2013}1:1 B1:1
+    deck west level 1 load 2kN group lift1 on A\u{2013}1:1
+    deck west level 2 load 1kN group lift2 on A\u{2013}1:1
+    case 125% lift1:125%
+    case top lift2:100%
+    case lift1+lift2
+    case handover #1 lift1:200%
+    """
+  report = """
+    Standard A\u{2013}1, case 125%
+    From                                    Line  Load (N)  Factor  Part  Share (N)  Running total (N)
+    bay west, own weight                       4      1801    100%   1/2        901                901
+    level 1, deck in bay west, group lift1     5      2000    125%   1/1       2500               3401
+
+    Standard B1, case 125%
+    From                  Line  Load (N)  Factor  Part  Share (N)  Running total (N)
+    bay west, own weight     4      1801    100%   1/2        901                901
+
+    Case         Result
+    125%         overloads B1
+    top          overloads B1
+    lift1+lift2  overloads B1 (counts no group)
+    handover     overloads B1 (counts no group)
+
+    Standard  Worst case  Total (N)  Limit (N)  Result
+    A\u{2013}1       125%             3401       4000  passes
+    B1        125%              901        800  OVERLOADED by 101 N
+
+    FAIL: 1 leg is overloaded: B1
+
+    """
+  with_tool(() => {
+    expect check(layout) == CommandResult { exit_code: 1, stdout: report }
+  })
+}
