@@ -819,3 +819,24 @@ test "the row of a case that lists no group says so, even if it overloads a leg"
     expect check(layout) == CommandResult { exit_code: 1, stdout: report }
   })
 }
+
+test "however its one group is mistyped, a case is refused, or shown to count no group"
+    with scenarios {
+  name = each("heavy", "")
+  gap = each(" ", "", ",", "\u{a0}", "#", " #")
+  colon = each(":", "=", "", " ", "\u{ff1a}")
+  sign = each("%", "", "\u{ff05}")
+  with_tool(() => {
+    outcome = check("{three_lifts}\ncase {name}{gap}lift1{colon}125{sign}")
+    if (name, gap, colon, sign) == ("heavy", " ", ":", "%") {
+      expect outcome.stdout.contains("\nheavy   overloads A1\n")
+    } else if outcome.exit_code == 2 {
+      expect outcome.stdout == "" and outcome.stderr.starts_with("legload: line 11: ")
+    } else {
+      // The new case's row is the last before the summary, and no percentage is taken for a name.
+      (above, _) = outcome.stdout.cut_text("\n\nStandard  Worst case")
+      row = above.lines().last() else panic("there's a table of cases")
+      expect row.ends_with("  passes (counts no group)") and not row.has('%')
+    }
+  })
+}

@@ -312,12 +312,9 @@ fn Scaffold.case_table(self, loads: [Load]) -> Text {
     }
 
     rows.add(
-      if overloaded.is_empty() {
-        "c{at} passes\n"
-      } else {
-        "c{at} overloads {overloaded.join(", ")}\n"
-      }
+      if overloaded.is_empty() { "c{at} passes" } else { "c{at} overloads {overloaded.join(", ")}" }
     )
+    rows.add(if case.all(percent => percent == 0) { " (counts no group)\n" } else { "\n" })
   }
 
   @if_cases("Case Result\n{rows}\n")
