@@ -31,6 +31,8 @@ A layout without cases is checked once, with every load at 100%, and these hold 
   in one load's proportions.
 - Where two loads' groups differ but look the same, the later load's line is named.
 - A percentage is digits and then `%`. So `050%` is 50%, and `+50%`, `50.0%` and `5e1%` stop the check.
+- Only a plain `#` or `%` is special in a name. The full-width ones are like any other character, so
+  `case lift1=125％` is an idle case.
 - The word after `group` is always the group's name, even if it's `on`.
 - A line that can't be read is reported first, then a missing limit or standard, then a case that
   lists a group that no load has, then a group that's never counted in full, and last a `--case`

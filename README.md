@@ -111,7 +111,7 @@ Each leg is reported in its own worst case, which is the first of those that giv
     top     passes
     middle  overloads A1
     bottom  overloads A1
-    idle    passes
+    idle    passes (counts no group)
 
     Standard  Worst case  Total (N)  Limit (N)  Result
     A1        middle           3900       3800  OVERLOADED by 100 N
@@ -122,6 +122,8 @@ Each leg is reported in its own worst case, which is the first of those that giv
 - A deck or a tie may name one group, straight after its force. A bay's own weight can't.
 - A case may be anywhere in the layout, and lists any number of groups, each with a whole percentage
   from 1% to 1000%. Loads without a group count at 100%, and groups that aren't listed are absent.
+- A case that lists no group is idle, and its row ends with `(counts no group)`. If its name has a `%`,
+  as in `case lift1=125%`, the check stops instead. A case that lists a group may be named `125%`.
 - A share is load times percentage times part, worked exactly and then rounded up once.
 - The names of cases and groups have no colon. A case, a group, a bay and a standard may share a name.
 - The check stops if no case counts a group at 100% or more, if a case lists a group twice or one that
@@ -162,6 +164,10 @@ To design the sole boards or check the slab, ask what every leg carries in one a
 - A leg has one limit, which is compared with the total at its foot.
 - Geometry isn't checked. A bay stands on whichever standards it names, even if they aren't neighbors.
 - Nothing marks the end of a layout, so one that's cut short can pass without its lost loads or cases.
+- Other slips in a case, such as `case lift1+lift2` or `case handover #1 lift1:125%`, can't be told from
+  an idle case, and may pass. Check that each row that says `(counts no group)` was meant to be idle.
+- A case that lists some group gets no such mark, even if it was meant to list more. So
+  `case lift1=125% lift2:100%` is a case named `lift1=125%` that counts only lift2.
 - A point is always a decimal point, so `5.000N` is 5 N.
 - Names may use any alphabet. A Latin `A2` and a Cyrillic `А2` are two standards, so a leg that's
   given both ways has its load split, and may pass. The same goes for a group, and for any other
@@ -176,6 +182,7 @@ These are proved for every file that's read without a complaint:
   control character other than a tab.
 - No word is cut short at a `#`. A line is read in whole words, up to the first that begins with `#`,
   and none of those has a `#` in it.
+- A case with `%` in its name lists at least one group.
 - A deck without proportions takes its bay's, and one with its own names only its bay's standards.
 - No standard, bay or case is given twice, even under two names that look the same, and no two groups'
   names differ but look the same. Deciding which names look the same is only tested.
@@ -211,7 +218,8 @@ These are proved of the verdict and the exit code:
 Above the verdict, the rows are proved as they're worked out, but printing them is only tested:
 - A leg's breakdown has one row for each of its shares, and the running total ends at the leg's total.
 - The summary has one row for each leg, with its case if there are cases, its total, limit and result.
-- The table of cases has one row for each case, which says `passes` exactly when it overloads no leg.
+- The table of cases has one row for each case, which says `passes` exactly when it overloads no leg,
+  and ends with `(counts no group)` if it lists none.
 
 These are only tested:
 - That a sound file is accepted, and which problem and line a stopped check names.

@@ -15,8 +15,9 @@ pub type Mismatch =
   | never_in_full(line: Int, group: Text)
   | unknown_case(name: Text)
 
-// The legs that are over their limits in one case, in the standards' order.
-pub data Outcome { case: Text, overloaded: List<Text> }
+// The legs that are over their limits in one case, in the standards' order. A case is idle if it
+// lists no group.
+pub data Outcome { case: Text, is_idle: Bool, overloaded: List<Text> }
 
 // Each standard's leg in its worst case, by name, and each case's outcome, both in the layout's
 // order. If there are no cases, the legs are under every load in full.
@@ -103,6 +104,7 @@ spec fn overloads(case: Case, layout: Layout, name: Str) -> Bool {
 // Whether an outcome is this case's, and lists just those of the names that it overloads, in order.
 spec fn is_outcome_of(outcome: Outcome, case: Case, layout: Layout, names: [Text]) -> Bool {
   outcome.case == case.name
+    and outcome.is_idle == case.percentages.is_empty()
     and outcome.overloaded == names.filter(name => overloads(case, layout, name))
 }
 
@@ -266,7 +268,12 @@ fn worst_cases(layout: Layout, legs: Map<Text, Leg>, listings: Listings) -> Find
   }
 
   var worst_legs = Map<Text, Leg>()
-  var outcomes = layout.cases.map(case => Outcome { case: case.name, overloaded: [] })
+  var outcomes = layout.cases.map(case => Outcome {
+    case: case.name,
+    is_idle: case.percentages.is_empty(),
+    overloaded: [],
+  })
+
   for name, leg in legs {
     invariant worst_legs.keys() + _rest.keys() == legs.keys()
 
@@ -300,6 +307,7 @@ fn note_overloads(name: Str, leg: Leg, totals: [i128], edit outcomes: List<Outco
   claim outcomes.size == (old outcomes).size
   claim every at, outcome in outcomes {
     outcome.case == (old outcomes)[at].case
+      and outcome.is_idle == (old outcomes)[at].is_idle
       and outcome.overloaded
         == (old outcomes)[at].overloaded
           + if totals[at] * 1000 > leg.limit.units { [name] } else { [] }

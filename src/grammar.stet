@@ -151,6 +151,7 @@ pub spec fn gives_case(words: [List<u8>], case: Case) -> Bool {
     and words[0] == "case"
     and words[1] == case.name
     and not case.name.has(':')
+    and (words.size > 2 or not case.name.has('%'))
     and gives_percentages(words[2..], case.percentages)
 }
 

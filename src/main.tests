@@ -344,7 +344,7 @@ test "with cases, shows each leg's worst one, and each case's result" with scena
     Case  Result
     top   passes
     low   passes
-    idle  passes
+    idle  passes (counts no group)
 
     Standard  Worst case  Total (N)  Limit (N)  Result
     A1        top              3451       3500  passes
@@ -444,7 +444,7 @@ test "shares are rounded once, a tie goes to the first case, and a leg may carry
     Nothing bears on it.
 
     Case  Result
-    idle  passes
+    idle  passes (counts no group)
     z     passes
     g     passes
     calm  passes

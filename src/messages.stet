@@ -25,6 +25,8 @@ fn for_mistake(mistake: Mistake) -> Text {
       "'{word}' isn't a group and its whole percentage from 1% to 1000%, like lift1:50%"
     :bad_level(word) => "'{word}' isn't a level, which is a whole number"
     :colon_in_name(kind, name) => "'{name}' has a colon, and a {kind.name}'s name can't"
+    :percent_without_group(name) =>
+      "case '{name}' has a % but lists no group; expected a line like: {Keyword.case.example}"
     :repeated_name(kind, name) => "{kind.name} {name} is given twice"
     :lookalike_group(name, earlier) =>
       "group {name} looks the same as group {earlier} above, but is spelled differently"

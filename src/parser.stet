@@ -26,6 +26,7 @@ pub type Mistake =
   | bad_percentage(Text)
   | bad_level(Text)
   | colon_in_name(Kind, Text)
+  | percent_without_group(case: Text)
   | repeated_name(Kind, Text)
   | lookalike_group(name: Text, earlier: Text)
   | unknown_bay(Text)
@@ -314,6 +315,9 @@ fn Draft.read_case(edit self, line: Int, words: [Str]) {
   name = words.first() else fail Mistake.malformed(:case)
   if name.has(':') { fail Mistake.colon_in_name(:case, name) }
   if not @case_keys.add(spelling.key(name)) { fail Mistake.repeated_name(:case, name) }
+
+  // This is likely a slip for a group and its percentage, which would then count for nothing.
+  if words.size == 1 and name.has('%') { fail Mistake.percent_without_group(name) }
   @cases.push(Case { line, name, percentages: parse_percentages(words[1..]) })
 }
 

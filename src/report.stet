@@ -112,15 +112,20 @@ fn case_table(cases: [Outcome]) -> Text {
 
 fn case_rows(cases: [Outcome]) -> List<List<Text>> {
   claim result.size == cases.size
-  claim every at, each in cases { result[at] == [each.case, case_result(each.overloaded)] }
+  claim every at, each in cases { result[at] == [each.case, case_result(each)] }
 
-  cases.map(each => [each.case, case_result(each.overloaded)])
+  cases.map(each => [each.case, case_result(each)])
 }
 
-fn case_result(overloaded_legs: [Text]) -> Text {
-  claim (result == "passes") == overloaded_legs.is_empty()
+// A mistyped case can be read as an idle one, so a reader has to be able to see which are.
+fn case_result(case: Outcome) -> Text {
+  claim result.starts_with("passes") == case.overloaded.is_empty()
+  claim (result == "passes") == (case.overloaded.is_empty() and not case.is_idle)
+  claim if case.is_idle { result.ends_with(" (counts no group)") }
 
-  if overloaded_legs.is_empty() { "passes" } else { "overloads {overloaded_legs.join(", ")}" }
+  remark = if case.is_idle { " (counts no group)" } else { "" }
+  if case.overloaded.is_empty() { return "passes{remark}" }
+  "overloads {case.overloaded.join(", ")}{remark}"
 }
 
 fn summary(findings: Findings) -> Text {
