@@ -840,3 +840,83 @@ test "however its one group is mistyped, a case is refused, or shown to count no
     }
   })
 }
+
+test "--case explains a FAIL that none of its rows shows" with scenarios {
+  report = """
+    Standard A1, case middle
+    From                                    Line  Load (N)  Factor  Part  Share (N)  Running total (N)
+    bay west, own weight                       3      1800    100%   1/2        900                900
+    level 2, deck in bay west, group lift2     5      3000    100%   1/2       1500               2400
+    level 1, deck in bay west, group lift1     4      4000     50%   3/4       1500               3900
+
+    Standard B1, case middle
+    From                                    Line  Load (N)  Factor  Part  Share (N)  Running total (N)
+    bay west, own weight                       3      1800    100%   1/2        900                900
+    level 2, deck in bay west, group lift2     5      3000    100%   1/2       1500               2400
+    level 1, deck in bay west, group lift1     4      4000     50%   1/4        500               2900
+
+    Standard  Case    Total (N)  Limit (N)  Result
+    A1        middle       3900       4000  passes
+    B1        middle       2900       4000  passes
+
+    A1 is OVERLOADED by 1400 N in its worst case, handover1.
+
+    FAIL: 1 leg is overloaded: A1
+
+    """
+  layout = "{three_lifts}\ncase handover1 lift1:100% lift2:100%\n"
+  with_tool(() => {
+    expect run_command("--case middle -", input: layout)
+      == CommandResult { exit_code: 1, stdout: report }
+  })
+}
+
+test "--case gives the worst case of just the overloaded legs that carry more in it" with scenarios {
+  layout = """
+    standard B1 limit 3kN
+    standard A1 limit 2999.5N
+    standard C1 limit 400N
+    standard D1 limit 9kN
+    bay west weight 1800N on A1:1 B1:1
+    deck west level 1 load 4400N group lift1
+    deck west level 2 load 6kN group lift2
+    tie level 1 load 500N on C1:1
+    tie level 2 load 700N group lift2 on D1:1
+    case top lift2:100%
+    case low lift1:100%
+    case again lift2:100%
+    """
+  report = """
+    Standard B1, case low
+    From                                    Line  Load (N)  Factor  Part  Share (N)  Running total (N)
+    bay west, own weight                       5      1800    100%   1/2        900                900
+    level 1, deck in bay west, group lift1     6      4400    100%   1/2       2200               3100
+
+    Standard A1, case low
+    From                                    Line  Load (N)  Factor  Part  Share (N)  Running total (N)
+    bay west, own weight                       5      1800    100%   1/2        900                900
+    level 1, deck in bay west, group lift1     6      4400    100%   1/2       2200               3100
+
+    Standard C1, case low
+    From          Line  Load (N)  Factor  Part  Share (N)  Running total (N)
+    level 1, tie     8       500    100%   1/1        500                500
+
+    Standard D1, case low
+    Nothing bears on it.
+
+    Standard  Case  Total (N)  Limit (N)  Result
+    B1        low        3100       3000  OVERLOADED by 100 N
+    A1        low        3100     2999.5  OVERLOADED by 101 N
+    C1        low         500        400  OVERLOADED by 100 N
+    D1        low           0       9000  passes
+
+    B1 is OVERLOADED by 900 N in its worst case, top.
+    A1 is OVERLOADED by 901 N in its worst case, top.
+
+    FAIL: 3 legs are overloaded: B1, A1, C1
+
+    """
+  with_tool(() => {
+    expect run_command("--case low -", input: layout) == CommandResult { exit_code: 1, stdout: report }
+  })
+}
