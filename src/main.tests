@@ -871,7 +871,8 @@ test "--case explains a FAIL that none of its rows shows" with scenarios {
   })
 }
 
-test "--case gives the worst case of just the overloaded legs that carry more in it" with scenarios {
+test "--case gives the worst case of just the overloaded legs that carry more in it"
+    with scenarios {
   layout = """
     standard B1 limit 3kN
     standard A1 limit 2999.5N
@@ -917,6 +918,7 @@ test "--case gives the worst case of just the overloaded legs that carry more in
 
     """
   with_tool(() => {
-    expect run_command("--case low -", input: layout) == CommandResult { exit_code: 1, stdout: report }
+    expect run_command("--case low -", input: layout)
+      == CommandResult { exit_code: 1, stdout: report }
   })
 }

@@ -332,11 +332,12 @@ pub fn Scaffold.pick_case(self, number: u8) -> Int? {
 pub fn Scaffold.expected(self, chosen: Int? = none) -> Expected {
   loads = @loads()
   cases = @arrangements()
-  var report = "", overloaded = List<Text>()
+  var report = "", overloaded = List<Text>(), worse = ""
   case_heading = if chosen is none { "Worst case " } else { "Case " }
   var summary = "Standard {@if_cases(case_heading)}Total (N) Limit (N) Result\n"
   for at, name in names {
-    shown = chosen else worst_for(loads, at, cases)
+    worst = worst_for(loads, at, cases)
+    shown = chosen else worst
     report.add(
       "Standard {name}{@if_cases(", case c{shown}")}\n{@breakdown(loads, at, cases[shown])}\n"
     )
@@ -346,6 +347,12 @@ pub fn Scaffold.expected(self, chosen: Int? = none) -> Expected {
     outcome: Text = if over > 0 { "OVERLOADED by {(over + 999) / 1000} N" } else { "passes" }
     summary.add("{name} {@if_cases("c{shown} ")}{total} {decimal(limit, 3)} {outcome}\n")
     if cases.any(case => total_on(loads, at, case) * 1000 > limit) { overloaded.push(name) }
+
+    most = total_on(loads, at, cases[worst])
+    if most * 1000 > limit and most > total {
+      excess = (most * 1000 - limit + 999) / 1000
+      worse.add("{name} is OVERLOADED by {excess} N in its worst case, c{worst}.\n")
+    }
   }
 
   verdict: Text = match overloaded {
@@ -355,5 +362,6 @@ pub fn Scaffold.expected(self, chosen: Int? = none) -> Expected {
   }
 
   if chosen is none { report.add(@case_table(loads)) }
-  Expected { report: "{report}{summary}\n{verdict}\n", exit_code: Int(overloaded.size > 0) }
+  if not worse.is_empty() { worse.add("\n") }
+  Expected { report: "{report}{summary}\n{worse}{verdict}\n", exit_code: Int(overloaded.size > 0) }
 }

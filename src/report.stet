@@ -9,6 +9,16 @@ pub fn render(findings: Findings) -> Text {
   // The verdict is on the whole scaffold, whichever case is shown.
   claim result.ends_with("\n{verdict(findings.legs)}\n")
 
+  // An overload is never played down. If a leg is shown with less than its worst, that's given too.
+  claim every name, worst in findings.legs {
+    if shown_legs(findings).get(name) is some(shown)
+        and shown.total < worst.total
+        and not worst.passes()
+        and worst.case is some(case) {
+      result.contains("{name} is OVERLOADED by {worst.excess()} N in its worst case, {case}.\n")
+    }
+  }
+
   var report = ""
   for name, leg in shown_legs(findings) { report.add("{heading(name, leg)}\n{breakdown(leg)}\n") }
   if findings.in_chosen_case is none and not findings.cases.is_empty() {
