@@ -1,11 +1,9 @@
 # Notes
 
 ## Open questions about the spec
-- With `--case`, whose verdict ends the report? The ticket says only that it "still ends with the
-  verdict", and its examples would read the same either way. Rule 5 below lets a scaffold pass only in
-  every case, so the verdict and the exit code are still the whole scaffold's. That means that every
-  row can say `passes` above a FAIL. Should such a report also name the cases that fail? It doesn't
-  now, since the ticket gives its exact form.
+- `case lift1=125% lift2:100%` has lost its name and a colon, but it lists a group. So it's accepted as
+  a case named `lift1=125%` that counts only lift2, its row has no mark, and it may pass. The ticket lets
+  such a case have `%` in its name, as in `125%`. Should only a name like that, digits and then `%`, be allowed?
 
 ## Rules that must always hold
 A layout without cases is checked once, with every load at 100%, and these hold of that as of a case.
@@ -24,6 +22,7 @@ A layout without cases is checked once, with every load at 100%, and these hold 
 9. The report shows where every newton of a reported total came from.
 10. A leg's figures in a case are the same whether that case was asked for or is shown as its worst.
 11. No word is ever cut short at a `#`.
+12. Whichever case is shown, the report gives every overloaded leg's greatest excess, and a case that causes it.
 
 ## Other rules that a user would notice
 - A layout with no standards stops the check. A standard with nothing on it passes, but still needs a limit.

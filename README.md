@@ -147,11 +147,15 @@ To design the sole boards or check the slab, ask what every leg carries in one a
     A1        idle        900       3800  passes
     B1        idle        900       3800  passes
 
+    A1 is OVERLOADED by 100 N in its worst case, middle.
+
     FAIL: 1 leg is overloaded: A1
 
 - Each total and result is that case's, so a total may be below the leg's worst.
 - **The verdict and the exit code still cover every case.** Here A1 passes when the scaffold is idle,
-  but two other cases overload it. Run without `--case` to see which.
+  but two other cases overload it.
+- Above the verdict is a line for each leg that's overloaded in its worst case, and carries more there
+  than in the chosen one. Run without `--case` to see where that load comes from, and every case's result.
 - The option may come before or after the file or `-`, but only once.
 - The name has to be spelled exactly as on its `case` line. If the layout has no such case, the check
   stops. A group's name isn't a case's.
@@ -210,12 +214,14 @@ in its worst case, which is the one that's reported without `--case`.
 - A leg's figures in a case are the same whether that case was chosen or is its worst.
 - If the scaffold passes, every leg passes in the chosen case.
 
-These are proved of the verdict and the exit code:
+These are proved of the end of the report and the exit code:
 - With or without `--case`, the report ends with PASS if every leg passes in its worst case, and otherwise
   with FAIL. The exit code is then 0 or 1 to match, or 3 if writing the report failed.
+- With `--case`, if an overloaded leg carries less in the chosen case than in its worst, the report
+  names that worst case and the excess there.
 - A stopped check exits with 2, and prints nothing to standard output.
 
-Above the verdict, the rows are proved as they're worked out, but printing them is only tested:
+Above that, the rows are proved as they're worked out, but printing them is only tested:
 - A leg's breakdown has one row for each of its shares, and the running total ends at the leg's total.
 - The summary has one row for each leg, with its case if there are cases, its total, limit and result.
 - The table of cases has one row for each case, which says `passes` exactly when it overloads no leg,
@@ -227,6 +233,7 @@ These are only tested:
   `--case` and each leg's worst without it.
 - How the report writes a load's source, group and weight and a leg's limit, the order of a breakdown's
   rows, and which legs it names after FAIL and `overloads`.
+- That the lines on legs' worst cases are in their place and order, and that there are no others.
 - Reading the command line, and opening the file that it names.
 - Exit code 141, and 101 when `--help` can't be written. Nothing tests 102, or 101 for a bug.
 

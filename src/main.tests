@@ -64,6 +64,7 @@ test "the README's one chosen case" with scenarios {
     write_file("example", moving_load)
     report = run_command("--case idle example").stdout
     expect report.contains("\nA1        idle        900       3800  passes\n")
+    expect report.contains("\nA1 is OVERLOADED by 100 N in its worst case, middle.\n")
     expect report.ends_with("\nFAIL: 1 leg is overloaded: A1\n")
   })
 }
@@ -594,6 +595,9 @@ test "--case may follow the file, and gives each leg's result in that case" with
     B1        bottom       3172     3000.5  OVERLOADED by 172 N
     A2        bottom        600       9000  passes
 
+    A1 is OVERLOADED by 1515 N in its worst case, top.
+    B1 is OVERLOADED by 1886 N in its worst case, top.
+
     FAIL: 2 legs are overloaded: A1, B1
 
     """
@@ -641,7 +645,8 @@ test "choosing a case that passes doesn't pass a scaffold that fails in another"
   with_tool(() => {
     outcome = run_command("--case idle -", input: "{overloaded_site}\ncase idle")
     expect outcome.exit_code == 1 and outcome.stderr == ""
-    expect not outcome.stdout.contains("OVERLOADED")
+    (tables, _) = outcome.stdout.cut_text("\nA1 is OVERLOADED by 1515 N in its worst case, top.\n")
+    expect not tables.contains("OVERLOADED")
     expect outcome.stdout.ends_with("\nFAIL: 2 legs are overloaded: A1, B1\n")
   })
 }

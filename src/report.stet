@@ -5,18 +5,15 @@ import ./layout { Source }
 import ./shares { Force }
 import ./takedown { Leg, Share, all_within_limits, overloaded }
 
+part proofs/report
+
 pub fn render(findings: Findings) -> Text {
   // The verdict is on the whole scaffold, whichever case is shown.
   claim result.ends_with("\n{verdict(findings.legs)}\n")
 
-  // An overload is never played down. If a leg is shown with less than its worst, that's given too.
+  // An overload is never played down.
   claim every name, worst in findings.legs {
-    if shown_legs(findings).get(name) is some(shown)
-        and shown.total < worst.total
-        and not worst.passes()
-        and worst.case is some(case) {
-      result.contains("{name} is OVERLOADED by {worst.excess()} N in its worst case, {case}.\n")
-    }
+    gives_worst(result, name, worst, shown_legs(findings))
   }
 
   var report = ""
@@ -25,8 +22,22 @@ pub fn render(findings: Findings) -> Text {
     report.add("{case_table(findings.cases)}\n")
   }
 
-  report.add("{summary(findings)}\n{verdict(findings.legs)}\n")
+  report.add("{summary(findings)}\n")
+  spec above = report
+  worse = worse_overloads(findings)
+  report.add("{worse}{verdict(findings.legs)}\n")
+  proof keeps_parts(above, worse, "{verdict(findings.legs)}\n")
   report
+}
+
+// Whether a text gives this leg's worst overload, if it has one and is shown with less than that.
+spec fn gives_worst(text: [u8], name: Str, worst: Leg, shown: Map<Text, Leg>) -> Bool {
+  leg = shown.get(name) else return true
+  case = worst.case else return true
+  over = worst.total * 1000 - worst.limit.units
+  over <= 0
+    or leg.total >= worst.total
+    or text.contains("{name} is OVERLOADED by {(over + 999) / 1000} N in its worst case, {case}.\n")
 }
 
 fn shown_legs(findings: Findings) -> read Map<Text, Leg> {
@@ -178,6 +189,31 @@ fn outcome(leg: Leg) -> Text {
   claim if over > 0 { result == "OVERLOADED by {(over + 999) / 1000} N" }
 
   if leg.passes() { "passes" } else { "OVERLOADED by {leg.excess()} N" }
+}
+
+// Returns a paragraph on the overloaded legs that carry more than the chosen case shows, if any do.
+fn worse_overloads(findings: Findings) -> Text {
+  claim every name, worst in findings.legs {
+    gives_worst(result, name, worst, shown_legs(findings))
+  }
+
+  shown = findings.in_chosen_case else return ""
+  var lines = ""
+  for name, worst in findings.legs {
+    invariant every done, leg in findings.legs {
+      _rest.has(done) or gives_worst(lines, done, leg, shown)
+    }
+
+    if worst.passes() or worst.total <= shown[name].total { continue }
+    case = worst.case else panic("there's a case, since one was chosen")
+    line = "{name} is OVERLOADED by {worst.excess()} N in its worst case, {case}.\n"
+    proof keeps_parts([], lines, line)
+    prove appears_at(lines.bytes + line.bytes, line, lines.size)
+    lines.add(line)
+  }
+
+  proof keeps_parts([], lines, "\n")
+  if lines.is_empty() { "" } else { "{lines}\n" }
 }
 
 fn verdict(legs: Map<Text, Leg>) -> Text {

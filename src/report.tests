@@ -94,6 +94,8 @@ test "a chosen case gives the figures, and every case gives the verdict" {
     B         idle         15         10  OVERLOADED by 5 N
     C         idle          0         10  passes
 
+    C is OVERLOADED by 1 N in its worst case, gale.
+
     FAIL: 2 legs are overloaded: B, C
 
     """

@@ -33,3 +33,4 @@ code=0
 [ "$(grep -c '^Standard [AB][0-9]*, case landing0$' out)" = 20002 ]
 [ "$(grep -c ' landing0  *500  *3000  passes$' out)" = 19998 ]
 grep -q '^B0  *landing0  *2250  *3000  passes$' out
+[ "$(grep OVERLOADED out)" = 'B5000 is OVERLOADED by 20 N in its worst case, landing5000.' ]
