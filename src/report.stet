@@ -5,8 +5,6 @@ import ./layout { Source }
 import ./shares { Force }
 import ./takedown { Leg, Share, all_within_limits, overloaded }
 
-part proofs/report
-
 pub fn render(findings: Findings) -> Text {
   // The verdict is on the whole scaffold, whichever case is shown.
   claim result.ends_with("\n{verdict(findings.legs)}\n")
@@ -22,11 +20,7 @@ pub fn render(findings: Findings) -> Text {
     report.add("{case_table(findings.cases)}\n")
   }
 
-  report.add("{summary(findings)}\n")
-  spec above = report
-  worse = worse_overloads(findings)
-  report.add("{worse}{verdict(findings.legs)}\n")
-  proof keeps_parts(above, worse, "{verdict(findings.legs)}\n")
+  report.add("{summary(findings)}\n{worse_overloads(findings)}{verdict(findings.legs)}\n")
   report
 }
 
@@ -206,13 +200,9 @@ fn worse_overloads(findings: Findings) -> Text {
 
     if worst.passes() or worst.total <= shown[name].total { continue }
     case = worst.case else panic("there's a case, since one was chosen")
-    line = "{name} is OVERLOADED by {worst.excess()} N in its worst case, {case}.\n"
-    proof keeps_parts([], lines, line)
-    prove appears_at(lines.bytes + line.bytes, line, lines.size)
-    lines.add(line)
+    lines.add("{name} is OVERLOADED by {worst.excess()} N in its worst case, {case}.\n")
   }
 
-  proof keeps_parts([], lines, "\n")
   if lines.is_empty() { "" } else { "{lines}\n" }
 }
 
