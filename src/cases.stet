@@ -21,14 +21,19 @@ pub data Outcome { case: Text, is_idle: Bool, overloaded: List<Text> }
 
 // Each standard's leg in its worst case, by name, and each case's outcome, both in the layout's
 // order. If there are no cases, the legs are under every load in full.
-pub data Findings {
-  legs: Map<Text, Leg>,
-  cases: List<Outcome>,
+pub type Findings {
+  pub readonly legs: Map<Text, Leg>,
+  pub readonly cases: List<Outcome>,
 
   // The same legs in the case that was asked for, if one was. They may pass when the scaffold
   // doesn't, so a verdict never comes from these.
-  in_chosen_case: Map<Text, Leg>? = none,
+  pub readonly in_chosen_case: Map<Text, Leg>? = none,
 }
+  // Either every leg names its case or none does, so one set of columns fits them all.
+  claim every _, leg in @legs { (leg.case is none) == @cases.is_empty() }
+  claim if @in_chosen_case is some(legs) {
+    every _, leg in legs { leg.case is not none }
+  }
 
 // For each group, its percentage in each case that lists it, by the case's position.
 type Listings = Map<Text, Map<Int, Percent>>

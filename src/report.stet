@@ -5,6 +5,27 @@ import ./layout { Source }
 import ./shares { Force }
 import ./takedown { Leg, Share, all_within_limits, overloaded }
 
+type Kind =
+  | without_cases  // The layout has no cases, so each leg is under every load in full.
+  | worst_cases    // Each leg is in its own worst case.
+  | chosen_case    // Every leg is in the case that --case names.
+
+table Column | heading: Str        | alignment: unicode.Align {
+  from       | "From"              | :left
+  line       | "Line"              | :right
+  load       | "Load (N)"          | :right
+  factor     | "Factor"            | :right
+  fraction   | "Part"              | :right
+  newtons    | "Share (N)"         | :right
+  so_far     | "Running total (N)" | :right
+  standard   | "Standard"          | :left
+  worst_case | "Worst case"        | :left
+  case       | "Case"              | :left
+  total      | "Total (N)"         | :right
+  limit      | "Limit (N)"         | :right
+  result     | "Result"            | :left
+}
+
 pub fn render(findings: Findings) -> Text {
   // The verdict is on the whole scaffold, whichever case is shown.
   claim result.ends_with("\n{verdict(findings.legs)}\n")
@@ -14,15 +35,29 @@ pub fn render(findings: Findings) -> Text {
     gives_worst(result, name, worst, shown_legs(findings))
   }
 
+  kind = kind_of(findings)
+  legs = shown_legs(findings)
   var report = ""
-  for name, leg in shown_legs(findings) { report.add("{heading(name, leg)}\n{breakdown(leg)}\n") }
-  if findings.in_chosen_case is none and not findings.cases.is_empty() {
-    report.add("{case_table(findings.cases)}\n")
+  for name, leg in legs {
+    report.add("{heading(kind, name, leg)}\n{breakdown(kind, leg)}\n")
   }
 
-  report.add("{summary(findings)}\n{worse_overloads(findings)}{verdict(findings.legs)}\n")
+  if kind is :worst_cases { report.add("{case_table(findings.cases)}\n") }
+  report.add(summary(kind, legs))
+  if kind is :chosen_case { report.add(worse_overloads(findings.legs, legs)) }
+  report.add("\n{verdict(findings.legs)}\n")
   report
 }
+
+fn kind_of(findings: Findings) -> Kind {
+  claim every _, leg in shown_legs(findings) { suits(result, leg) }
+
+  if findings.in_chosen_case is not none { return :chosen_case }
+  if findings.cases.is_empty() { :without_cases } else { :worst_cases }
+}
+
+// Whether this kind of report gives a case for a leg exactly if the leg has one.
+spec fn suits(kind: Kind, leg: Leg) -> Bool { (kind is :without_cases) == (leg.case is none) }
 
 // Whether a text gives this leg's worst overload, if it has one and is shown with less than that.
 spec fn gives_worst(text: [u8], name: Str, worst: Leg, shown: Map<Text, Leg>) -> Bool {
@@ -38,16 +73,41 @@ fn shown_legs(findings: Findings) -> read Map<Text, Leg> {
   findings.in_chosen_case else findings.legs
 }
 
-fn heading(name: Str, leg: Leg) -> Text {
-  if leg.case is some(case) { "Standard {name}, case {case}" } else { "Standard {name}" }
+fn heading(kind: Kind, name: Str, leg: Leg) -> Text {
+  match kind {
+    :without_cases => "Standard {name}"
+    :worst_cases | :chosen_case => "Standard {name}, case {case_of(leg)}"
+  }
 }
 
-fn breakdown(leg: Leg) -> Text {
+fn case_of(leg: Leg) -> Str {
+  leg.case else panic("if there are cases, every leg is in one")
+}
+
+fn breakdown(kind: Kind, leg: Leg) -> Text {
+  proved require suits(kind, leg)
+
   if leg.shares.is_empty() { return "Nothing bears on it.\n" }
 
-  var headings: List<Text> = ["From", "Line", "Load (N)", "Part", "Share (N)", "Running total (N)"]
-  if leg.case is not none { headings.insert(3, "Factor") }
-  table_of(headings, breakdown_rows(leg), [:left, :right, :right, :right, :right, :right, :right])
+  table_of(breakdown_columns(kind), breakdown_rows(kind, leg))
+}
+
+table breakdown_columns(kind: Kind) -> [Column] {
+  :without_cases               => [:from, :line, :load, :fraction, :newtons, :so_far]
+  :worst_cases or :chosen_case => [:from, :line, :load, :factor, :fraction, :newtons, :so_far]
+}
+
+fn breakdown_row(kind: Kind, share: Share, running_total: i128) -> List<Text> {
+  from = origin(share)
+  line = "{share.line}"
+  load = in_newtons(share.weight)
+  fraction = "{share.parts}/{share.whole}"
+  newtons = "{share.newtons}"
+  so_far = "{running_total}"
+  match kind {
+    :without_cases => [from, line, load, fraction, newtons, so_far]
+    :worst_cases | :chosen_case => [from, line, load, "{share.percent}%", fraction, newtons, so_far]
+  }
 }
 
 // Whether a row of a breakdown says where this share came from, and how it was worked out.
@@ -62,7 +122,8 @@ spec fn shows_share(row: [Text], share: Share, running_total: Int, has_factor: B
     and row[row.size - 1] == "{running_total}"
 }
 
-fn breakdown_rows(leg: Leg) -> List<List<Text>> {
+fn breakdown_rows(kind: Kind, leg: Leg) -> List<List<Text>> {
+  proved require suits(kind, leg)
   spec listed = from_the_top(leg.shares)
   claim result.size == leg.shares.size
   claim every at, row in result {
@@ -78,16 +139,7 @@ fn breakdown_rows(leg: Leg) -> List<List<Text>> {
     invariant rows.size == at and running_total == shares[..at].sum(each => each.newtons)
 
     running_total += share.newtons
-    var row: List<Text> = [
-      origin(share),
-      "{share.line}",
-      in_newtons(share.weight),
-      "{share.parts}/{share.whole}",
-      "{share.newtons}",
-      "{running_total}",
-    ]
-    if leg.case is not none { row.insert(3, "{share.percent}%") }
-    rows.push(row)
+    rows.push(breakdown_row(kind, share, running_total))
   }
 
   rows
@@ -121,9 +173,7 @@ fn describe(source: Source) -> Text {
   }
 }
 
-fn case_table(cases: [Outcome]) -> Text {
-  table_of(["Case", "Result"], case_rows(cases), [:left, :left])
-}
+fn case_table(cases: [Outcome]) -> Text { table_of([:case, :result], case_rows(cases)) }
 
 fn case_rows(cases: [Outcome]) -> List<List<Text>> {
   claim result.size == cases.size
@@ -143,15 +193,25 @@ fn case_result(case: Outcome) -> Text {
   "overloads {case.overloaded.join(", ")}{remark}"
 }
 
-fn summary(findings: Findings) -> Text {
-  var headings: List<Text> = ["Standard", "Total (N)", "Limit (N)", "Result"]
-  var alignments: List<unicode.Align> = [:left, :right, :right, :left]
-  if not findings.cases.is_empty() {
-    headings.insert(1, if findings.in_chosen_case is none { "Worst case" } else { "Case" })
-    alignments.insert(1, :left)
-  }
+fn summary(kind: Kind, legs: Map<Text, Leg>) -> Text {
+  proved require every _, leg in legs { suits(kind, leg) }
 
-  table_of(headings, summary_rows(shown_legs(findings)), alignments)
+  table_of(summary_columns(kind), summary_rows(kind, legs))
+}
+
+table summary_columns(kind: Kind) -> [Column] {
+  :without_cases => [:standard, :total, :limit, :result]
+  :worst_cases   => [:standard, :worst_case, :total, :limit, :result]
+  :chosen_case   => [:standard, :case, :total, :limit, :result]
+}
+
+fn summary_row(kind: Kind, name: Str, leg: Leg) -> List<Text> {
+  total = "{leg.total}"
+  limit = in_newtons(leg.limit)
+  match kind {
+    :without_cases => [name, total, limit, leg_result(leg)]
+    :worst_cases | :chosen_case => [name, case_of(leg), total, limit, leg_result(leg)]
+  }
 }
 
 // Whether a row of the summary gives this leg's name, any case, its total, limit and result.
@@ -161,23 +221,18 @@ spec fn shows_leg(row: [Text], name: Str, leg: Leg) -> Bool {
     and (leg.case is none or leg.case == row[1])
     and row[row.size - 3] == "{leg.total}"
     and row[row.size - 2] == in_newtons(leg.limit)
-    and row[row.size - 1] == outcome(leg)
+    and row[row.size - 1] == leg_result(leg)
 }
 
-fn summary_rows(legs: Map<Text, Leg>) -> List<List<Text>> {
+fn summary_rows(kind: Kind, legs: Map<Text, Leg>) -> List<List<Text>> {
+  proved require every _, leg in legs { suits(kind, leg) }
   claim result.size == legs.size
   claim every at, name in legs.keys() { shows_leg(result[at], name, legs[name]) }
 
-  legs.map((name, leg) => summary_row(name, leg))
+  legs.map((name, leg) => summary_row(kind, name, leg))
 }
 
-fn summary_row(name: Str, leg: Leg) -> List<Text> {
-  var row: List<Text> = [name, "{leg.total}", in_newtons(leg.limit), outcome(leg)]
-  if leg.case is some(case) { row.insert(1, case) }
-  row
-}
-
-fn outcome(leg: Leg) -> Text {
+fn leg_result(leg: Leg) -> Text {
   spec over = leg.total * 1000 - leg.limit.units
   claim if over <= 0 { result == "passes" }
   claim if over > 0 { result == "OVERLOADED by {(over + 999) / 1000} N" }
@@ -186,24 +241,20 @@ fn outcome(leg: Leg) -> Text {
 }
 
 // Returns a paragraph on the overloaded legs that carry more than the chosen case shows, if any do.
-fn worse_overloads(findings: Findings) -> Text {
-  claim every name, worst in findings.legs {
-    gives_worst(result, name, worst, shown_legs(findings))
-  }
+fn worse_overloads(worst_legs: Map<Text, Leg>, shown: Map<Text, Leg>) -> Text {
+  claim every name, worst in worst_legs { gives_worst(result, name, worst, shown) }
 
-  shown = findings.in_chosen_case else return ""
   var lines = ""
-  for name, worst in findings.legs {
-    invariant every done, leg in findings.legs {
+  for name, worst in worst_legs {
+    invariant every done, leg in worst_legs {
       _rest.has(done) or gives_worst(lines, done, leg, shown)
     }
 
     if worst.passes() or worst.total <= shown[name].total { continue }
-    case = worst.case else panic("there's a case, since one was chosen")
-    lines.add("{name} is OVERLOADED by {worst.excess()} N in its worst case, {case}.\n")
+    lines.add("{name} is OVERLOADED by {worst.excess()} N in its worst case, {case_of(worst)}.\n")
   }
 
-  if lines.is_empty() { "" } else { "{lines}\n" }
+  if lines.is_empty() { "" } else { "\n{lines}" }
 }
 
 fn verdict(legs: Map<Text, Leg>) -> Text {
@@ -216,11 +267,7 @@ fn verdict(legs: Map<Text, Leg>) -> Text {
 
 fn in_newtons(force: Force) -> Text { force.text().without_trailing_zeros() }
 
-fn table_of(
-  take headings: List<Text>,
-  take rows: List<List<Text>>,
-  alignments: [unicode.Align],
-) -> Text {
-  rows.insert(0, headings)
-  unicode.format_table(rows, alignments)
+fn table_of(columns: [Column], take rows: List<List<Text>>) -> Text {
+  rows.insert(0, columns.map(column => column.heading))
+  unicode.format_table(rows, columns.map(column => column.alignment))
 }
