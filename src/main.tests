@@ -1,19 +1,9 @@
 // These tests run the real main on a simulated machine.
 import server/scenarios { CommandResult, run_command, start_command, write_file }
+import ./command {
+  after_three_lifts, check, moving_load, one_leg, stopped, three_lifts, two_bays, with_tool,
+}
 import ./model
-
-const one_leg = "standard A limit 10N\nbay west weight 10N on A:1\n"
-
-fn with_tool(scene: fn()) {
-  scenarios.run(main, autostart: false, files: [("layout", one_leg)], scene)
-}
-
-fn check(layout: Str) -> CommandResult { run_command("-", input: layout) }
-
-// A check that's stopped prints no totals.
-fn stopped(message: Str) -> CommandResult {
-  CommandResult { exit_code: 2, stderr: "legload: {message}\n" }
-}
 
 test "exits with 0 if every leg passes, from a file or from standard input" with scenarios {
   with_tool(() => {
@@ -32,8 +22,6 @@ test "exits with 1 if a leg is overloaded" with scenarios {
   })
 }
 
-const two_bays: [u8] = embed "../examples/two_bays.layout"
-
 test "the README's example" with scenarios {
   with_tool(() => {
     write_file("example", two_bays)
@@ -44,8 +32,6 @@ test "the README's example" with scenarios {
     expect report.ends_with("\nFAIL: 1 leg is overloaded: A2\n")
   })
 }
-
-const moving_load: [u8] = embed "../examples/moving_load.layout"
 
 test "the README's moving working load" with scenarios {
   with_tool(() => {
@@ -234,34 +220,29 @@ fn without_padding(report: Str) -> Text {
   report.split('\n').map(line => line.words().list().join(" ")).join("\n")
 }
 
-test "every row of the report, and the exit code, match a simple model" (drawn: model.Scaffold)
-    with scenarios {
-  scaffold = each(drawn, drawn.without_cases())
-  expected = scaffold.expected()
-  with_tool(() => {
-    outcome = check(scaffold.layout())
-    expect outcome.stderr == ""
-    expect without_padding(outcome.stdout) == expected.report
-    expect outcome.exit_code == expected.exit_code
-  })
+// The model's cases are named by their positions, as in c0.
+fn expect_as_modeled(scaffold: model.Scaffold, chosen: Int?) {
+  arguments: Text = if chosen is some(at) { "--case c{at} -" } else { "-" }
+  outcome = run_command(arguments, input: scaffold.layout())
+  expected = scaffold.expected(chosen)
+  expect outcome.stderr == ""
+  expect without_padding(outcome.stdout) == expected.report
+  expect outcome.exit_code == expected.exit_code
 }
 
-test "with --case, every row and the exit code match the model too" (
-  scaffold: model.Scaffold,
+test "in each kind of report, every row and the exit code match a simple model" (
+  drawn: model.Scaffold,
   number: u8,
 ) with scenarios {
-  chosen = scaffold.pick_case(number)
+  scaffold = each(drawn, drawn.without_cases())
   with_tool(() => {
-    outcome = run_command("--case c{chosen else 0} -", input: scaffold.layout())
-    if chosen is none {
-      expect outcome == stopped("the layout has no case named 'c0'")
-      return
+    expect_as_modeled(scaffold, none)
+    if scaffold.pick_case(number) is some(chosen) {
+      expect_as_modeled(scaffold, chosen)
+    } else {
+      expect run_command("--case c0 -", input: scaffold.layout())
+        == stopped("the layout has no case named 'c0'")
     }
-
-    expected = scaffold.expected(chosen)
-    expect outcome.stderr == ""
-    expect without_padding(outcome.stdout) == expected.report
-    expect outcome.exit_code == expected.exit_code
   })
 }
 
@@ -698,20 +679,6 @@ test "--help describes --case" with scenarios {
   })
 }
 
-// The README's moving working load, with limits that let it pass. It has ten lines.
-const three_lifts = """
-  standard A1 limit 4000N
-  standard B1 limit 4000N
-  bay west weight 1800N on A1:1 B1:1
-  deck west level 1 load 4kN group lift1 on A1:3 B1:1
-  deck west level 2 load 3kN group lift2
-  deck west level 3 load 3kN group lift3
-  case top lift3:100% lift2:50%
-  case middle lift2:100% lift1:50%
-  case bottom lift1:100%
-  case idle
-  """
-
 test "a # that doesn't begin a comment stops the check" with scenarios {
   (line, word) = each(
     ("case handover#1 lift1:100% lift2:100%", "handover#1"),
@@ -721,8 +688,8 @@ test "a # that doesn't begin a comment stops the check" with scenarios {
   )
   advice = "a comment begins with # at the start of a line, or after a space or a tab"
   with_tool(() => {
-    expect check("{three_lifts}\n{line}\n")
-      == stopped("line 11: '{word}' has a #, and a word can't; {advice}")
+    expect check("{three_lifts}{line}\n")
+      == stopped("line {after_three_lifts}: '{word}' has a #, and a word can't; {advice}")
   })
 }
 
@@ -778,8 +745,8 @@ test "a name with an unusual dash is fine, but a load or a case has to spell it 
 
 test "a case that lists no group stops the check if its name has a %" with scenarios {
   with_tool(() => {
-    expect check("{three_lifts}\ncase lift1=125%\n") == stopped(
-      "line 11: case 'lift1=125%' has a % but lists no group; expected a line like: case top lift2:100% lift1:50%"
+    expect check("{three_lifts}case lift1=125%\n") == stopped(
+      "line {after_three_lifts}: case 'lift1=125%' has a % but lists no group; expected a line like: case top lift2:100% lift1:50%"
     )
   })
 }
@@ -832,11 +799,12 @@ test "however its one group is mistyped, a case is refused, or shown to count no
   colon = each(":", "=", "", " ", "\u{ff1a}")
   sign = each("%", "", "\u{ff05}")
   with_tool(() => {
-    outcome = check("{three_lifts}\ncase {name}{gap}lift1{colon}125{sign}")
+    outcome = check("{three_lifts}case {name}{gap}lift1{colon}125{sign}")
     if (name, gap, colon, sign) == ("heavy", " ", ":", "%") {
       expect outcome.stdout.contains("\nheavy   overloads A1\n")
     } else if outcome.exit_code == 2 {
-      expect outcome.stdout == "" and outcome.stderr.starts_with("legload: line 11: ")
+      expect outcome.stdout == ""
+        and outcome.stderr.starts_with("legload: line {after_three_lifts}: ")
     } else {
       // The new case's row is the last before the summary, and no percentage is taken for a name.
       (above, _) = outcome.stdout.cut_text("\n\nStandard  Worst case")
@@ -850,15 +818,15 @@ test "--case explains a FAIL that none of its rows shows" with scenarios {
   report = """
     Standard A1, case middle
     From                                    Line  Load (N)  Factor  Part  Share (N)  Running total (N)
-    bay west, own weight                       3      1800    100%   1/2        900                900
-    level 2, deck in bay west, group lift2     5      3000    100%   1/2       1500               2400
-    level 1, deck in bay west, group lift1     4      4000     50%   3/4       1500               3900
+    bay west, own weight                       5      1800    100%   1/2        900                900
+    level 2, deck in bay west, group lift2     7      3000    100%   1/2       1500               2400
+    level 1, deck in bay west, group lift1     6      4000     50%   3/4       1500               3900
 
     Standard B1, case middle
     From                                    Line  Load (N)  Factor  Part  Share (N)  Running total (N)
-    bay west, own weight                       3      1800    100%   1/2        900                900
-    level 2, deck in bay west, group lift2     5      3000    100%   1/2       1500               2400
-    level 1, deck in bay west, group lift1     4      4000     50%   1/4        500               2900
+    bay west, own weight                       5      1800    100%   1/2        900                900
+    level 2, deck in bay west, group lift2     7      3000    100%   1/2       1500               2400
+    level 1, deck in bay west, group lift1     6      4000     50%   1/4        500               2900
 
     Standard  Case    Total (N)  Limit (N)  Result
     A1        middle       3900       4000  passes
@@ -869,7 +837,7 @@ test "--case explains a FAIL that none of its rows shows" with scenarios {
     FAIL: 1 leg is overloaded: A1
 
     """
-  layout = "{three_lifts}\ncase handover1 lift1:100% lift2:100%\n"
+  layout = "{three_lifts}case handover1 lift1:100% lift2:100%\n"
   with_tool(() => {
     expect run_command("--case middle -", input: layout)
       == CommandResult { exit_code: 1, stdout: report }

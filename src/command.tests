@@ -1,0 +1,23 @@
+// Helpers and layouts for the tests that run the real main on a simulated machine.
+import server/scenarios { CommandResult, run_command }
+import ./main
+
+pub const one_leg = "standard A limit 10N\nbay west weight 10N on A:1\n"
+
+pub const two_bays: Str = embed "../examples/two_bays.layout"
+pub const moving_load: Str = embed "../examples/moving_load.layout"
+
+// The moving load, with limits that let it pass, and the number of a line that's added to it.
+pub const three_lifts: Text = moving_load.replace("limit 3800N", "limit 4000N")
+pub const after_three_lifts = three_lifts.lines().size + 1
+
+pub fn with_tool(scene: fn()) {
+  scenarios.run(main.main, autostart: false, files: [("layout", one_leg)], scene)
+}
+
+pub fn check(layout: Str) -> CommandResult { run_command("-", input: layout) }
+
+// A check that's stopped prints no totals.
+pub fn stopped(message: Str) -> CommandResult {
+  CommandResult { exit_code: 2, stderr: "legload: {message}\n" }
+}
