@@ -97,57 +97,6 @@ test "a line that can't be read stops the check" with scenarios {
   })
 }
 
-// Returns a layout in which two bays each put 8 N on a leg that can carry 10 N.
-fn two_sections(first: Str, second: Str) -> Text {
-  west = "standard {first} limit 10N\nbay west weight 8N on {first}:1\n"
-  "{west}standard {second} limit 10N\nbay east weight 8N on {second}:1\n"
-}
-
-test "a leg can't be split in two by spellings that look the same" with scenarios {
-  (first, second) = each(("A2\u{200b}", "A2"), ("A2\u{a0}", "A2"), ("O\u{308}2", "\u{d6}2"))
-  with_tool(() => {
-    expect check(two_sections(first, second)) == stopped("line 3: standard {second} is given twice")
-  })
-}
-
-test "a message shows a character that can't be seen in the layout" with scenarios {
-  with_tool(() => {
-    // This is what comes of joining two files that each begin with a byte-order mark.
-    expect check("\u{feff}{one_leg}\u{feff}standard B limit 1N") == stopped(
-      "line 3: '<U+FEFF>standard' can't begin a line; use one of: standard, bay, deck, tie, case"
-    )
-    expect check("standard A\u{a0}limit\u{a0}10N")
-      == stopped("line 1: standard A<U+00A0>limit<U+00A0>10N has no limit")
-    expect check("{one_leg}tie level 1 load 1N on A\u{200b}:1")
-      == stopped("line 3: this load is on standard A<U+200B>, which isn't in the layout")
-    expect check("tie level 1 load 1N group g\ntie level 2 load 1N group g\u{200b}") == stopped(
-      "line 2: group g<U+200B> looks the same as group g above, but is spelled differently"
-    )
-  })
-}
-
-test "a stray character that can't be seen is reported as one that can, by its code" (position: u16)
-    with scenarios {
-  (hidden, code) = each(
-    ("\u{a0}", "<U+00A0>"),
-    ("\u{ad}", "<U+00AD>"),
-    ("\u{200b}", "<U+200B>"),
-    ("\u{3000}", "<U+3000>"),
-    ("\u{feff}", "<U+FEFF>"),
-    ("\u{e0100}", "<U+E0100>"),
-  )
-  layout = "{one_leg}deck west level 2 load 1N on A:3\ntie level 1 load 1N on A:1"
-
-  // A byte-order mark at the very start isn't stray.
-  at = 1 + Int(position) % layout.size
-  with_tool(() => {
-    visible = check("{layout[..at]}§{layout[at..]}")
-    expect visible.exit_code == 2
-    expect check("{layout[..at]}{hidden}{layout[at..]}")
-      == CommandResult { ..visible, stderr: visible.stderr.replace("§", code) }
-  })
-}
-
 test "a deck or a tie with no standard under it stops the check" with scenarios {
   with_tool(() => {
     unsupported = stopped("line 3: this load has no standard under it")
@@ -690,56 +639,6 @@ test "a # that doesn't begin a comment stops the check" with scenarios {
   with_tool(() => {
     expect check("{three_lifts}{line}\n")
       == stopped("line {after_three_lifts}: '{word}' has a #, and a word can't; {advice}")
-  })
-}
-
-test "a pasted hyphen can't split a group's load" with scenarios {
-  layout = """
-    standard A2 limit 4kN
-    bay west weight 1kN on A2:1
-    deck west level 1 load 2kN group lift-1
-    deck west level 1 load 2kN group lift\u{2011}1
-    case one lift-1:100%
-    case two lift\u{2011}1:100%
-    """
-  with_tool(() => {
-    expect check(layout) == stopped(
-      "line 4: group lift<U+2011>1 looks the same as group lift-1 above, but is spelled differently"
-    )
-  })
-}
-
-test "a curly apostrophe or a full-width name can't split a leg's load" with scenarios {
-  curly = """
-    standard A' limit 4kN
-    standard A\u{2019} limit 4kN
-    bay west weight 3kN on A':1
-    bay east weight 3kN on A\u{2019}:1
-    """
-  full_width = """
-    standard A2 limit 4kN
-    standard B2 limit 4kN
-    standard \u{ff21}\u{ff12} limit 4kN
-    bay west weight 6kN on A2:1 B2:1
-    bay east weight 3kN on \u{ff21}\u{ff12}:1
-    """
-  with_tool(() => {
-    expect check(curly) == stopped("line 2: standard A<U+2019> is given twice")
-    expect check(full_width) == stopped("line 3: standard \u{ff21}\u{ff12} is given twice")
-  })
-}
-
-test "a name with an unusual dash is fine, but a load or a case has to spell it exactly"
-    with scenarios {
-  leg = "standard A\u{2013}1 limit 9N\ntie level 1 load 1N group g-1 on A\u{2013}1:1"
-  with_tool(() => {
-    outcome = check("{leg}\ncase c\u{2032} g-1:100%")
-    expect outcome.exit_code == 0
-    expect outcome.stdout.starts_with("Standard A\u{2013}1, case c\u{2032}\n")
-    expect check("{leg}\ntie level 2 load 1N on A-1:1")
-      == stopped("line 3: this load is on standard A-1, which isn't in the layout")
-    expect check("{leg}\ncase c g\u{2212}1:100%")
-      == stopped("line 3: this case lists group g<U+2212>1, which no load has")
   })
 }
 

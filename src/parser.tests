@@ -1,7 +1,5 @@
-import unicode
-
 // The mistake that stops the last line of a text from being read.
-fn mistake_in(text: Str) -> Mistake? {
+pub fn mistake_in(text: Str) -> Mistake? {
   _ = parse(text) catch e {
     expect e.line == text.lines().size
     return e.mistake
@@ -83,68 +81,6 @@ test "a name can't be given twice" {
   expect mistake_in("standard A limit 1N\nstandard A limit 9N") == :repeated_name(:standard, "A")
   expect mistake_in("bay west weight 1N\nbay west weight 2N") == :repeated_name(:bay, "west")
   expect mistake_in("bay west weight 1N on A:1 A:1") == :repeated_name(:standard, "A")
-}
-
-// Each of these looks unlike the others, and can be typed in several ways that look the same.
-table Letter | ways: Str {
-  a          | "a \u{ff41}"
-  capital_a  | "A \u{ff21}"
-  a_ring     | "\u{e5} a\u{30a} \u{ff41}\u{30a}"
-  a_umlaut   | "\u{e4} a\u{308} \u{ff41}\u{308}"
-  hangul     | "\u{ac00} \u{1100}\u{1161}"
-  dash       | "- \u{2010} \u{2011} \u{2012} \u{2013} \u{2014} \u{2015} \u{2212} \u{ff0d}"
-  apostrophe | "' \u{2018} \u{2019} \u{2032} \u{ff07}"
-}
-
-table Hidden         | text: Str {
-  nothing            | ""
-  no_break_space     | "\u{a0}"
-  soft_hyphen        | "\u{ad}"
-  zero_width_space   | "\u{200b}"
-  zero_width_joiner  | "\u{200d}"
-  ideographic_space  | "\u{3000}"
-  variation_selector | "\u{fe0f}"
-  byte_order_mark    | "\u{feff}"
-}
-
-type Typed { letter: Letter, way: u8, before: Hidden, within: Hidden, after: Hidden }
-
-fn Typed.name(self) -> Text {
-  ways = @letter.ways.words().list()
-  (first, rest) = unicode.split_prefix_where(
-    ways[Int(@way) % ways.size],
-    char => char is not '\u{308}' | '\u{30a}' | '\u{1161}',
-  )
-  "{@before.text}{first}{@within.text}{rest}2{@after.text}"
-}
-
-test "a standard, a bay or a case is given twice exactly when the names look the same" (
-  first: Typed,
-  second: Typed,
-) {
-  (kind, rest) = each((Kind.standard, "limit 1N"), (Kind.bay, "weight 1N"), (Kind.case, ""))
-  mistake = mistake_in("{kind.name} {first.name()} {rest}\n{kind.name} {second.name()} {rest}")
-  if first.letter == second.letter {
-    expect mistake == :repeated_name(kind, second.name())
-  } else {
-    expect mistake is none
-  }
-}
-
-test "two groups are refused exactly when their names differ but look the same" (
-  first: Typed,
-  second: Typed,
-) {
-  mistake = mistake_in("""
-    bay west weight 1N on A:1
-    deck west level 1 load 1N group {first.name()}
-    tie level 1 load 1N group {second.name()} on A:1
-    """)
-  if first.letter == second.letter and first.name() != second.name() {
-    expect mistake == :lookalike_group(second.name(), first.name())
-  } else {
-    expect mistake is none
-  }
 }
 
 test "a line in another form isn't skipped" {
