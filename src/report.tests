@@ -1,11 +1,38 @@
-import ./cases
-import ./parser
+// What the command prints, for each kind of report.
+import server/scenarios { CommandResult, run_command }
+import ./command { check, stopped, with_tool }
+import ./model
 
-fn report_on(text: Str, chosen: Text? = none) -> Text {
-  render(cases.check(parser.parse(text), chosen))
+// Without cases.
+
+test "without cases, there's no factor, no table of cases and no worst case" with scenarios {
+  layout = """
+    standard A1 limit 1kN
+    standard B1 limit 900N
+    bay west weight 1801N on A1:1 B1:1
+    """
+  report = """
+    Standard A1
+    From                  Line  Load (N)  Part  Share (N)  Running total (N)
+    bay west, own weight     3      1801   1/2        901                901
+
+    Standard B1
+    From                  Line  Load (N)  Part  Share (N)  Running total (N)
+    bay west, own weight     3      1801   1/2        901                901
+
+    Standard  Total (N)  Limit (N)  Result
+    A1              901       1000  passes
+    B1              901        900  OVERLOADED by 1 N
+
+    FAIL: 1 leg is overloaded: B1
+
+    """
+  with_tool(() => {
+    expect check(layout) == CommandResult { exit_code: 1, stdout: report }
+  })
 }
 
-test "shows each share, each total and the legs that are overloaded" {
+test "shows each share, each total and the legs that are overloaded" with scenarios {
   layout = """
     standard A limit 34N
     standard B limit 116.5N
@@ -13,7 +40,7 @@ test "shows each share, each total and the legs that are overloaded" {
     bay west weight 100N on A:1 B:2
     bay east weight 50.25N on B:1
     """
-  expect report_on(layout) == """
+  report = """
     Standard A
     From                  Line  Load (N)  Part  Share (N)  Running total (N)
     bay west, own weight     4       100   1/3         34                 34
@@ -34,17 +61,22 @@ test "shows each share, each total and the legs that are overloaded" {
     FAIL: 1 leg is overloaded: B
 
     """
+  with_tool(() => {
+    expect check(layout) == CommandResult { exit_code: 1, stdout: report }
+  })
 }
 
-test "the last line names every overloaded leg, or says that there's none" {
+test "the last line names every overloaded leg, or says that there's none" with scenarios {
   standards = "standard B limit 5N\nstandard A limit 5N\n"
-  expect report_on("{standards}bay 1 weight 10N on A:1 B:1")
-    .ends_with("\nPASS: every leg is within its limit.\n")
-  expect report_on("{standards}bay 1 weight 11N on A:1 B:1")
-    .ends_with("\nFAIL: 2 legs are overloaded: B, A\n")
+  with_tool(() => {
+    expect check("{standards}bay 1 weight 10N on A:1 B:1").stdout
+      .ends_with("\nPASS: every leg is within its limit.\n")
+    expect check("{standards}bay 1 weight 11N on A:1 B:1").stdout
+      .ends_with("\nFAIL: 2 legs are overloaded: B, A\n")
+  })
 }
 
-test "adds the shares from the top of the standard down" {
+test "adds the shares from the top of the standard down" with scenarios {
   layout = """
     standard A limit 1kN
     tie level -1 load 1N on A:1
@@ -54,7 +86,7 @@ test "adds the shares from the top of the standard down" {
     tie level 2 load 40N on A:1
     deck west level 2 load 20N
     """
-  expect report_on(layout).starts_with("""
+  start = """
     Standard A
     From                        Line  Load (N)  Part  Share (N)  Running total (N)
     bay west, own weight           3        10   1/1         10                 10
@@ -64,10 +96,208 @@ test "adds the shares from the top of the standard down" {
     level 2, deck in bay west      7        20   1/1         20                120
     level -1, tie                  2         1   1/1          1                121
 
-    """)
+    """
+  with_tool(() => { expect check(layout).stdout.starts_with(start) })
 }
 
-test "a chosen case gives the figures, and every case gives the verdict" {
+// Each leg in its worst case.
+
+test "with cases, shows each leg's worst one, and each case's result" with scenarios {
+  layout = """
+    standard A1 limit 3500N
+    standard B1 limit 3500N
+    bay west weight 1801N on A1:1 B1:1
+    deck west level 1 load 300N
+    deck west level 2 load 300N
+    deck west level 1 load 3kN group lift1 on A1:2 B1:1
+    deck west level 2 load 2.5kN group lift2
+    case top lift2:100% lift1:50%
+    case low lift1:100%
+    case idle
+    """
+  report = """
+    Standard A1, case top
+    From                                    Line  Load (N)  Factor  Part  Share (N)  Running total (N)
+    bay west, own weight                       3      1801    100%   1/2        901                901
+    level 2, deck in bay west                  5       300    100%   1/2        150               1051
+    level 2, deck in bay west, group lift2     7      2500    100%   1/2       1250               2301
+    level 1, deck in bay west                  4       300    100%   1/2        150               2451
+    level 1, deck in bay west, group lift1     6      3000     50%   2/3       1000               3451
+
+    Standard B1, case top
+    From                                    Line  Load (N)  Factor  Part  Share (N)  Running total (N)
+    bay west, own weight                       3      1801    100%   1/2        901                901
+    level 2, deck in bay west                  5       300    100%   1/2        150               1051
+    level 2, deck in bay west, group lift2     7      2500    100%   1/2       1250               2301
+    level 1, deck in bay west                  4       300    100%   1/2        150               2451
+    level 1, deck in bay west, group lift1     6      3000     50%   1/3        500               2951
+
+    Case  Result
+    top   passes
+    low   passes
+    idle  passes (counts no group)
+
+    Standard  Worst case  Total (N)  Limit (N)  Result
+    A1        top              3451       3500  passes
+    B1        top              2951       3500  passes
+
+    PASS: every leg is within its limit.
+
+    """
+  with_tool(() => {
+    expect check(layout) == CommandResult { exit_code: 0, stdout: report }
+  })
+}
+
+test "legs have different worst cases, and a case lists all that it overloads" with scenarios {
+  layout = """
+    case work lift1:100%
+    case landing lift1:50% pallet:125%
+    case gale storm:100%
+    standard A1 limit 2kN
+    standard A2 limit 4kN
+    standard A3 limit 3kN
+    bay west weight 1kN on A1:1 A2:1
+    bay east weight 1kN on A2:1 A3:1
+    deck west level 1 load 2kN group lift1
+    deck east level 1 load 2kN group lift1
+    deck east level 1 load 4kN group pallet
+    tie level 2 load 1501N group storm on A1:1
+    tie level 2 load 3001N group storm on A2:1
+    """
+  report = """
+    Standard A1, case gale
+    From                       Line  Load (N)  Factor  Part  Share (N)  Running total (N)
+    bay west, own weight          7      1000    100%   1/2        500                500
+    level 2, tie, group storm    12      1501    100%   1/1       1501               2001
+
+    Standard A2, case landing
+    From                                     Line  Load (N)  Factor  Part  Share (N)  Running total (N)
+    bay west, own weight                        7      1000    100%   1/2        500                500
+    bay east, own weight                        8      1000    100%   1/2        500               1000
+    level 1, deck in bay west, group lift1      9      2000     50%   1/2        500               1500
+    level 1, deck in bay east, group lift1     10      2000     50%   1/2        500               2000
+    level 1, deck in bay east, group pallet    11      4000    125%   1/2       2500               4500
+
+    Standard A3, case landing
+    From                                     Line  Load (N)  Factor  Part  Share (N)  Running total (N)
+    bay east, own weight                        8      1000    100%   1/2        500                500
+    level 1, deck in bay east, group lift1     10      2000     50%   1/2        500               1000
+    level 1, deck in bay east, group pallet    11      4000    125%   1/2       2500               3500
+
+    Case     Result
+    work     passes
+    landing  overloads A2, A3
+    gale     overloads A1, A2
+
+    Standard  Worst case  Total (N)  Limit (N)  Result
+    A1        gale             2001       2000  OVERLOADED by 1 N
+    A2        landing          4500       4000  OVERLOADED by 500 N
+    A3        landing          3500       3000  OVERLOADED by 500 N
+
+    FAIL: 3 legs are overloaded: A1, A2, A3
+
+    """
+  with_tool(() => {
+    expect check(layout) == CommandResult { exit_code: 1, stdout: report }
+  })
+}
+
+test "shares are rounded once, a tie goes to the first case, and a leg may carry nothing"
+    with scenarios {
+  layout = """
+    standard A limit 5N
+    standard B limit 11N
+    standard spare limit 1N
+    tie level 1 load 10N group g on A:1 B:2
+    tie level 2 load 1N group h on B:2 spare:1
+    case idle
+    case z g:150%
+    case g g:150% h:150%
+    case calm h:100%
+    standard unused limit 0N
+    """
+  report = """
+    Standard A, case z
+    From                   Line  Load (N)  Factor  Part  Share (N)  Running total (N)
+    level 1, tie, group g     4        10    150%   1/3          5                  5
+
+    Standard B, case g
+    From                   Line  Load (N)  Factor  Part  Share (N)  Running total (N)
+    level 2, tie, group h     5         1    150%   2/3          1                  1
+    level 1, tie, group g     4        10    150%   2/3         10                 11
+
+    Standard spare, case g
+    From                   Line  Load (N)  Factor  Part  Share (N)  Running total (N)
+    level 2, tie, group h     5         1    150%   1/3          1                  1
+
+    Standard unused, case idle
+    Nothing bears on it.
+
+    Case  Result
+    idle  passes (counts no group)
+    z     passes
+    g     passes
+    calm  passes
+
+    Standard  Worst case  Total (N)  Limit (N)  Result
+    A         z                   5          5  passes
+    B         g                  11         11  passes
+    spare     g                   1          1  passes
+    unused    idle                0          0  passes
+
+    PASS: every leg is within its limit.
+
+    """
+  with_tool(() => {
+    expect check(layout) == CommandResult { exit_code: 0, stdout: report }
+  })
+}
+
+test "the row of a case that lists no group says so, even if it overloads a leg" with scenarios {
+  layout = """
+    #north face, drawing S#3
+    standard A\u{2013}1 limit 4kN\t#tube
+    standard B1 limit 800N # a prop, type#2
+    bay west weight 1801N on A\u{2013}1:1 B1:1
+    deck west level 1 load 2kN group lift1 on A\u{2013}1:1
+    deck west level 2 load 1kN group lift2 on A\u{2013}1:1
+    case 125% lift1:125%
+    case top lift2:100%
+    case lift1+lift2
+    case handover #1 lift1:200%
+    """
+  report = """
+    Standard A\u{2013}1, case 125%
+    From                                    Line  Load (N)  Factor  Part  Share (N)  Running total (N)
+    bay west, own weight                       4      1801    100%   1/2        901                901
+    level 1, deck in bay west, group lift1     5      2000    125%   1/1       2500               3401
+
+    Standard B1, case 125%
+    From                  Line  Load (N)  Factor  Part  Share (N)  Running total (N)
+    bay west, own weight     4      1801    100%   1/2        901                901
+
+    Case         Result
+    125%         overloads B1
+    top          overloads B1
+    lift1+lift2  overloads B1 (counts no group)
+    handover     overloads B1 (counts no group)
+
+    Standard  Worst case  Total (N)  Limit (N)  Result
+    A\u{2013}1       125%             3401       4000  passes
+    B1        125%              901        800  OVERLOADED by 101 N
+
+    FAIL: 1 leg is overloaded: B1
+
+    """
+  with_tool(() => {
+    expect check(layout) == CommandResult { exit_code: 1, stdout: report }
+  })
+}
+
+// Every leg in one chosen case.
+
+test "a chosen case gives the figures, and every case gives the verdict" with scenarios {
   layout = """
     standard A limit 10N
     standard B limit 10N
@@ -77,7 +307,7 @@ test "a chosen case gives the figures, and every case gives the verdict" {
     case gale storm:100%
     case idle
     """
-  expect report_on(layout, "idle") == """
+  report = """
     Standard A, case idle
     From                  Line  Load (N)  Factor  Part  Share (N)  Running total (N)
     bay west, own weight     4        20    100%   1/4          5                  5
@@ -99,4 +329,40 @@ test "a chosen case gives the figures, and every case gives the verdict" {
     FAIL: 2 legs are overloaded: B, C
 
     """
+  with_tool(() => {
+    expect run_command("--case idle -", input: layout)
+      == CommandResult { exit_code: 1, stdout: report }
+  })
+}
+
+// All three kinds, on generated scaffolds.
+
+fn without_padding(report: Str) -> Text {
+  report.split('\n').map(line => line.words().list().join(" ")).join("\n")
+}
+
+// The model's cases are named by their positions, as in c0.
+fn expect_as_modeled(scaffold: model.Scaffold, chosen: Int?) {
+  arguments: Text = if chosen is some(at) { "--case c{at} -" } else { "-" }
+  outcome = run_command(arguments, input: scaffold.layout())
+  expected = scaffold.expected(chosen)
+  expect outcome.stderr == ""
+  expect without_padding(outcome.stdout) == expected.report
+  expect outcome.exit_code == expected.exit_code
+}
+
+test "in each kind of report, every row and the exit code match a simple model" (
+  drawn: model.Scaffold,
+  number: u8,
+) with scenarios {
+  scaffold = each(drawn, drawn.without_cases())
+  with_tool(() => {
+    expect_as_modeled(scaffold, none)
+    if scaffold.pick_case(number) is some(chosen) {
+      expect_as_modeled(scaffold, chosen)
+    } else {
+      expect run_command("--case c0 -", input: scaffold.layout())
+        == stopped("the layout has no case named 'c0'")
+    }
+  })
 }
