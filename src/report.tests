@@ -1,6 +1,6 @@
 // What the command prints, for each kind of report.
-import server/scenarios { CommandResult, run_command }
-import ./command { check, stopped, with_tool }
+import server/scenarios { CommandResult }
+import ./command { check, check_case, site, stopped, three_lifts, with_tool }
 import ./model
 
 // Without cases.
@@ -297,6 +297,137 @@ test "the row of a case that lists no group says so, even if it overloads a leg"
 
 // Every leg in one chosen case.
 
+const overloaded_site = """
+  standard A1 limit 3800N
+  standard B1 limit 3000.5N
+  standard A2 limit 9kN
+  bay west weight 1800N on A1:1 B1:1 A2:1
+  deck west level 1 load 6kN group lift1 on A1:4 B1:3
+  deck west level 2 load 9kN group lift2
+  case top lift2:100% lift1:50%
+  case bottom lift1:100%
+  """
+
+test "--case shows every leg in that case, even one that carries nothing in it" with scenarios {
+  report = """
+    Standard A1, case idle
+    From                  Line  Load (N)  Factor  Part  Share (N)  Running total (N)
+    bay west, own weight     4      1801    100%   1/2        901                901
+
+    Standard B1, case idle
+    From                  Line  Load (N)  Factor  Part  Share (N)  Running total (N)
+    bay west, own weight     4      1801    100%   1/2        901                901
+
+    Standard C1, case idle
+    Nothing bears on it.
+
+    Standard  Case  Total (N)  Limit (N)  Result
+    A1        idle        901       6000  passes
+    B1        idle        901       6000  passes
+    C1        idle          0       1000  passes
+
+    PASS: every leg is within its limit.
+
+    """
+  with_tool(() => {
+    expect check_case("idle", site) == CommandResult { exit_code: 0, stdout: report }
+  })
+}
+
+test "--case shows the case's factors" with scenarios {
+  report = """
+    Standard A1, case gale
+    From                                    Line  Load (N)  Factor  Part  Share (N)  Running total (N)
+    bay west, own weight                       4      1801    100%   1/2        901                901
+    level 2, deck in bay west, group lift2     6      3001     25%   1/2        376               1277
+    level 2, tie, group storm                  7       333    150%   1/3        167               1444
+
+    Standard B1, case gale
+    From                                    Line  Load (N)  Factor  Part  Share (N)  Running total (N)
+    bay west, own weight                       4      1801    100%   1/2        901                901
+    level 2, deck in bay west, group lift2     6      3001     25%   1/2        376               1277
+
+    Standard C1, case gale
+    From                       Line  Load (N)  Factor  Part  Share (N)  Running total (N)
+    level 2, tie, group storm     7       333    150%   2/3        333                333
+
+    Standard  Case  Total (N)  Limit (N)  Result
+    A1        gale       1444       6000  passes
+    B1        gale       1277       6000  passes
+    C1        gale        333       1000  passes
+
+    PASS: every leg is within its limit.
+
+    """
+  with_tool(() => {
+    expect check_case("gale", site) == CommandResult { exit_code: 0, stdout: report }
+  })
+}
+
+test "--case gives each leg's result in that case" with scenarios {
+  report = """
+    Standard A1, case bottom
+    From                                    Line  Load (N)  Factor  Part  Share (N)  Running total (N)
+    bay west, own weight                       4      1800    100%   1/3        600                600
+    level 1, deck in bay west, group lift1     5      6000    100%   4/7       3429               4029
+
+    Standard B1, case bottom
+    From                                    Line  Load (N)  Factor  Part  Share (N)  Running total (N)
+    bay west, own weight                       4      1800    100%   1/3        600                600
+    level 1, deck in bay west, group lift1     5      6000    100%   3/7       2572               3172
+
+    Standard A2, case bottom
+    From                  Line  Load (N)  Factor  Part  Share (N)  Running total (N)
+    bay west, own weight     4      1800    100%   1/3        600                600
+
+    Standard  Case    Total (N)  Limit (N)  Result
+    A1        bottom       4029       3800  OVERLOADED by 229 N
+    B1        bottom       3172     3000.5  OVERLOADED by 172 N
+    A2        bottom        600       9000  passes
+
+    A1 is OVERLOADED by 1515 N in its worst case, top.
+    B1 is OVERLOADED by 1886 N in its worst case, top.
+
+    FAIL: 2 legs are overloaded: A1, B1
+
+    """
+  with_tool(() => {
+    expect check_case("bottom", overloaded_site) == CommandResult { exit_code: 1, stdout: report }
+  })
+}
+
+test "--case may name the legs' worst case" with scenarios {
+  report = """
+    Standard A1, case top
+    From                                    Line  Load (N)  Factor  Part  Share (N)  Running total (N)
+    bay west, own weight                       4      1800    100%   1/3        600                600
+    level 2, deck in bay west, group lift2     6      9000    100%   1/3       3000               3600
+    level 1, deck in bay west, group lift1     5      6000     50%   4/7       1715               5315
+
+    Standard B1, case top
+    From                                    Line  Load (N)  Factor  Part  Share (N)  Running total (N)
+    bay west, own weight                       4      1800    100%   1/3        600                600
+    level 2, deck in bay west, group lift2     6      9000    100%   1/3       3000               3600
+    level 1, deck in bay west, group lift1     5      6000     50%   3/7       1286               4886
+
+    Standard A2, case top
+    From                                    Line  Load (N)  Factor  Part  Share (N)  Running total (N)
+    bay west, own weight                       4      1800    100%   1/3        600                600
+    level 2, deck in bay west, group lift2     6      9000    100%   1/3       3000               3600
+
+    Standard  Case  Total (N)  Limit (N)  Result
+    A1        top        5315       3800  OVERLOADED by 1515 N
+    B1        top        4886     3000.5  OVERLOADED by 1886 N
+    A2        top        3600       9000  passes
+
+    FAIL: 2 legs are overloaded: A1, B1
+
+    """
+  with_tool(() => {
+    expect check_case("top", overloaded_site) == CommandResult { exit_code: 1, stdout: report }
+  })
+}
+
 test "a chosen case gives the figures, and every case gives the verdict" with scenarios {
   layout = """
     standard A limit 10N
@@ -330,8 +461,97 @@ test "a chosen case gives the figures, and every case gives the verdict" with sc
 
     """
   with_tool(() => {
-    expect run_command("--case idle -", input: layout)
-      == CommandResult { exit_code: 1, stdout: report }
+    expect check_case("idle", layout) == CommandResult { exit_code: 1, stdout: report }
+  })
+}
+
+test "choosing a case that passes doesn't pass a scaffold that fails in another" with scenarios {
+  with_tool(() => {
+    outcome = check_case("idle", "{overloaded_site}\ncase idle")
+    expect outcome.exit_code == 1 and outcome.stderr == ""
+    (tables, _) = outcome.stdout.cut_text("\nA1 is OVERLOADED by 1515 N in its worst case, top.\n")
+    expect not tables.contains("OVERLOADED")
+    expect outcome.stdout.ends_with("\nFAIL: 2 legs are overloaded: A1, B1\n")
+  })
+}
+
+test "--case explains a FAIL that none of its rows shows" with scenarios {
+  report = """
+    Standard A1, case middle
+    From                                    Line  Load (N)  Factor  Part  Share (N)  Running total (N)
+    bay west, own weight                       5      1800    100%   1/2        900                900
+    level 2, deck in bay west, group lift2     7      3000    100%   1/2       1500               2400
+    level 1, deck in bay west, group lift1     6      4000     50%   3/4       1500               3900
+
+    Standard B1, case middle
+    From                                    Line  Load (N)  Factor  Part  Share (N)  Running total (N)
+    bay west, own weight                       5      1800    100%   1/2        900                900
+    level 2, deck in bay west, group lift2     7      3000    100%   1/2       1500               2400
+    level 1, deck in bay west, group lift1     6      4000     50%   1/4        500               2900
+
+    Standard  Case    Total (N)  Limit (N)  Result
+    A1        middle       3900       4000  passes
+    B1        middle       2900       4000  passes
+
+    A1 is OVERLOADED by 1400 N in its worst case, handover1.
+
+    FAIL: 1 leg is overloaded: A1
+
+    """
+  layout = "{three_lifts}case handover1 lift1:100% lift2:100%\n"
+  with_tool(() => {
+    expect check_case("middle", layout) == CommandResult { exit_code: 1, stdout: report }
+  })
+}
+
+test "--case gives the worst case of just the overloaded legs that carry more in it"
+    with scenarios {
+  layout = """
+    standard B1 limit 3kN
+    standard A1 limit 2999.5N
+    standard C1 limit 400N
+    standard D1 limit 9kN
+    bay west weight 1800N on A1:1 B1:1
+    deck west level 1 load 4400N group lift1
+    deck west level 2 load 6kN group lift2
+    tie level 1 load 500N on C1:1
+    tie level 2 load 700N group lift2 on D1:1
+    case top lift2:100%
+    case low lift1:100%
+    case again lift2:100%
+    """
+  report = """
+    Standard B1, case low
+    From                                    Line  Load (N)  Factor  Part  Share (N)  Running total (N)
+    bay west, own weight                       5      1800    100%   1/2        900                900
+    level 1, deck in bay west, group lift1     6      4400    100%   1/2       2200               3100
+
+    Standard A1, case low
+    From                                    Line  Load (N)  Factor  Part  Share (N)  Running total (N)
+    bay west, own weight                       5      1800    100%   1/2        900                900
+    level 1, deck in bay west, group lift1     6      4400    100%   1/2       2200               3100
+
+    Standard C1, case low
+    From          Line  Load (N)  Factor  Part  Share (N)  Running total (N)
+    level 1, tie     8       500    100%   1/1        500                500
+
+    Standard D1, case low
+    Nothing bears on it.
+
+    Standard  Case  Total (N)  Limit (N)  Result
+    B1        low        3100       3000  OVERLOADED by 100 N
+    A1        low        3100     2999.5  OVERLOADED by 101 N
+    C1        low         500        400  OVERLOADED by 100 N
+    D1        low           0       9000  passes
+
+    B1 is OVERLOADED by 900 N in its worst case, top.
+    A1 is OVERLOADED by 901 N in its worst case, top.
+
+    FAIL: 3 legs are overloaded: B1, A1, C1
+
+    """
+  with_tool(() => {
+    expect check_case("low", layout) == CommandResult { exit_code: 1, stdout: report }
   })
 }
 
@@ -343,8 +563,8 @@ fn without_padding(report: Str) -> Text {
 
 // The model's cases are named by their positions, as in c0.
 fn expect_as_modeled(scaffold: model.Scaffold, chosen: Int?) {
-  arguments: Text = if chosen is some(at) { "--case c{at} -" } else { "-" }
-  outcome = run_command(arguments, input: scaffold.layout())
+  layout = scaffold.layout()
+  outcome = if chosen is some(at) { check_case("c{at}", layout) } else { check(layout) }
   expected = scaffold.expected(chosen)
   expect outcome.stderr == ""
   expect without_padding(outcome.stdout) == expected.report
@@ -361,8 +581,7 @@ test "in each kind of report, every row and the exit code match a simple model" 
     if scaffold.pick_case(number) is some(chosen) {
       expect_as_modeled(scaffold, chosen)
     } else {
-      expect run_command("--case c0 -", input: scaffold.layout())
-        == stopped("the layout has no case named 'c0'")
+      expect check_case("c0", scaffold.layout()) == stopped("the layout has no case named 'c0'")
     }
   })
 }
