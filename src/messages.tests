@@ -1,6 +1,6 @@
 // What the command says when a layout stops the check.
 import server/scenarios { run_command, write_file }
-import ./command { after_three_lifts, check, one_leg, stopped, three_lifts, with_tool }
+import ./command { after_three_lifts, check, check_case, one_leg, stopped, three_lifts, with_tool }
 import ./model
 
 // Lines that can't be read.
@@ -121,12 +121,52 @@ test "a gap stops the check whichever cases its load is in" with scenarios {
   })
 }
 
+test "a gap stops the check even if it has no parts, and its load isn't in the chosen case"
+    with scenarios {
+  layout = """
+    standard A1 limit 4kN
+    tie level 1 load 1kN group storm on A1:1 B1:0
+    case gale storm:100%
+    case idle
+    """
+  with_tool(() => {
+    expect check_case("idle", layout)
+      == stopped("line 2: this load is on standard B1, which isn't in the layout")
+  })
+}
+
 test "groups and cases that don't fit together stop the check" with scenarios {
   storm = "standard A1 limit 10kN\ntie level 1 load 3kN group storm on A1:1\n"
   with_tool(() => {
     expect check(storm) == stopped("line 2: no case counts group storm at 100% or more")
     expect check("{storm}case gale storm:100%\ncase worse strom:150%")
       == stopped("line 4: this case lists group strom, which no load has")
+  })
+}
+
+// Which of several problems is reported.
+
+test "a missing limit comes before a problem with a group or with --case" with scenarios {
+  layout = """
+    case gale strom:100%
+    tie level 1 load 1kN group storm on A1:1
+    standard A1
+    """
+  with_tool(() => {
+    expect check_case("missing", layout) == stopped("line 3: standard A1 has no limit")
+  })
+}
+
+test "a case that's given twice comes before the % in its name, and before a missing limit above it"
+    with scenarios {
+  layout = """
+    standard A1
+    tie level 1 load 1kN group g on A1:1
+    case 125% g:125%
+    case 125%
+    """
+  with_tool(() => {
+    expect check(layout) == stopped("line 4: case 125% is given twice")
   })
 }
 

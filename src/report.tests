@@ -1,5 +1,5 @@
 // What the command prints, for each kind of report.
-import server/scenarios { CommandResult }
+import server/scenarios { CommandResult, run_command }
 import ./command { check, check_case, site, stopped, three_lifts, with_tool }
 import ./model
 
@@ -98,6 +98,52 @@ test "adds the shares from the top of the standard down" with scenarios {
 
     """
   with_tool(() => { expect check(layout).stdout.starts_with(start) })
+}
+
+test "a share of no parts has its row, and a bay's name may have a colon" with scenarios {
+  layout = """
+    bay 1:2 weight +500N on A1:1 A2:2 B1:0
+    tie level -1 load 0.001N on A1:1
+    deck 1:2 level 2 load .5kN
+    deck 1:2 level 10 load 5e2N on A2:1
+    standard A2 limit 1168N
+    standard A1 limit 335.5N
+    standard B1 limit 0N
+    standard spare limit 1kN
+    """
+  report = """
+    Standard A2
+    From                       Line  Load (N)  Part  Share (N)  Running total (N)
+    bay 1:2, own weight           1       500   2/3        334                334
+    level 10, deck in bay 1:2     4       500   1/1        500                834
+    level 2, deck in bay 1:2      3       500   2/3        334               1168
+
+    Standard A1
+    From                      Line  Load (N)  Part  Share (N)  Running total (N)
+    bay 1:2, own weight          1       500   1/3        167                167
+    level 2, deck in bay 1:2     3       500   1/3        167                334
+    level -1, tie                2     0.001   1/1          1                335
+
+    Standard B1
+    From                      Line  Load (N)  Part  Share (N)  Running total (N)
+    bay 1:2, own weight          1       500   0/3          0                  0
+    level 2, deck in bay 1:2     3       500   0/3          0                  0
+
+    Standard spare
+    Nothing bears on it.
+
+    Standard  Total (N)  Limit (N)  Result
+    A2             1168       1168  passes
+    A1              335      335.5  passes
+    B1                0          0  passes
+    spare             0       1000  passes
+
+    PASS: every leg is within its limit.
+
+    """
+  with_tool(() => {
+    expect check(layout) == CommandResult { exit_code: 0, stdout: report }
+  })
 }
 
 // Each leg in its worst case.
@@ -292,6 +338,69 @@ test "the row of a case that lists no group says so, even if it overloads a leg"
     """
   with_tool(() => {
     expect check(layout) == CommandResult { exit_code: 1, stdout: report }
+  })
+}
+
+test "one idle case is enough to get the factors, the table of cases and the worst cases"
+    with scenarios {
+  layout = """
+    standard A1 limit 1kN
+    standard B1 limit 900N
+    bay west weight 1801N on A1:1 B1:1
+    case idle
+    """
+  report = """
+    Standard A1, case idle
+    From                  Line  Load (N)  Factor  Part  Share (N)  Running total (N)
+    bay west, own weight     3      1801    100%   1/2        901                901
+
+    Standard B1, case idle
+    From                  Line  Load (N)  Factor  Part  Share (N)  Running total (N)
+    bay west, own weight     3      1801    100%   1/2        901                901
+
+    Case  Result
+    idle  overloads B1 (counts no group)
+
+    Standard  Worst case  Total (N)  Limit (N)  Result
+    A1        idle              901       1000  passes
+    B1        idle              901        900  OVERLOADED by 1 N
+
+    FAIL: 1 leg is overloaded: B1
+
+    """
+  with_tool(() => {
+    expect check(layout) == CommandResult { exit_code: 1, stdout: report }
+  })
+}
+
+test "a case that lists a group may have % anywhere in its name, and its row has no mark"
+    with scenarios {
+  layout = """
+    standard A1 limit 4kN
+    bay west weight 1kN on A1:1
+    deck west level 1 load 2kN group lift1
+    deck west level 2 load 3kN group lift2
+    case low lift1:100%
+    case lift1=125% lift2:100%
+    """
+  report = """
+    Standard A1, case lift1=125%
+    From                                    Line  Load (N)  Factor  Part  Share (N)  Running total (N)
+    bay west, own weight                       2      1000    100%   1/1       1000               1000
+    level 2, deck in bay west, group lift2     4      3000    100%   1/1       3000               4000
+
+    Case        Result
+    low         passes
+    lift1=125%  passes
+
+    Standard  Worst case  Total (N)  Limit (N)  Result
+    A1        lift1=125%       4000       4000  passes
+
+    PASS: every leg is within its limit.
+
+    """
+  with_tool(() => {
+    expect check(layout) == CommandResult { exit_code: 0, stdout: report }
   })
 }
 
@@ -552,6 +661,35 @@ test "--case gives the worst case of just the overloaded legs that carry more in
     """
   with_tool(() => {
     expect check_case("low", layout) == CommandResult { exit_code: 1, stdout: report }
+  })
+}
+
+test "a byte-order mark, tabs, CR LF and a leading zero leave no trace in the report"
+    with scenarios {
+  layout = """
+    \u{feff}# north face\r
+    standard\tA1\tlimit\t1kN\r
+    tie level 1 load 801N group on on A1:1\r
+    case -north on:050%\r
+    case gale on:125%\r
+
+    """
+  report = """
+    Standard A1, case -north
+    From                    Line  Load (N)  Factor  Part  Share (N)  Running total (N)
+    level 1, tie, group on     3       801     50%   1/1        401                401
+
+    Standard  Case    Total (N)  Limit (N)  Result
+    A1        -north        401       1000  passes
+
+    A1 is OVERLOADED by 2 N in its worst case, gale.
+
+    FAIL: 1 leg is overloaded: A1
+
+    """
+  with_tool(() => {
+    expect run_command("--case=-north -", input: layout)
+      == CommandResult { exit_code: 1, stdout: report }
   })
 }
 
