@@ -1,19 +1,17 @@
 // Load cases: each counts some groups of loads at its own percentages, and leaves the rest out.
 import ./grammar { are_cases_distinct }
+import ./groups { Listings, are_groups_known, are_listings_of, are_loads_counted }
 import ./layout { Case, Layout, Load }
-import ./shares { Parts, Percent, in_full, rounded_share }
+import ./shares { Parts, Percent, rounded_share }
 import ./takedown {
-  Leg, Share, all_within_limits, are_factored, are_shares_of, carried, is_complete, is_factored,
-  is_share_of, is_supported, newtons_in, percent_in, share_on, take_down,
+  Leg, Share, all_within_limits, are_factored, are_shares_of, carried, is_complete, is_share_of,
+  is_supported, newtons_in, percent_in, share_on, take_down,
 }
 
 part proofs/cases
 
-// Why a layout's cases don't fit its groups, or the case that was asked for.
-pub type Mismatch =
-  | unknown_group(line: Int, group: Text)
-  | never_in_full(line: Int, group: Text)
-  | unknown_case(name: Text)
+// The case that was asked for isn't in the layout.
+pub data UnknownCase { name: Text }
 
 // The legs that are over their limits in one case, in the standards' order. A case is idle if it
 // lists no group.
@@ -34,25 +32,6 @@ pub type Findings {
   claim if @in_chosen_case is some(legs) {
     every _, leg in legs { leg.case is not none }
   }
-
-// For each group, its percentage in each case that lists it, by the case's position.
-type Listings = Map<Text, Map<Int, Percent>>
-
-// Whether each group that a case lists is some load's.
-spec fn are_groups_known(layout: Layout) -> Bool {
-  every case in layout.cases {
-    every group, _ in case.percentages {
-      any load in layout.loads { load.group == group }
-    }
-  }
-}
-
-// Whether each load that has a group counts at least in full in some case.
-spec fn are_loads_counted(layout: Layout) -> Bool {
-  every load in layout.loads {
-    load.group is none or any case in layout.cases { percent_in(case, load.group) >= 100 }
-  }
-}
 
 // The newtons that a case puts on the named standard.
 spec fn total_in(case: Case, loads: [Load], name: Str) -> Int {
@@ -199,9 +178,8 @@ pub fn check(layout: Layout, chosen: Text? = none) -> Findings {
 
   // This takes every load, so a gap stops the check whichever cases the load is in.
   legs = take_down(layout)
-  refuse_unknown_groups(layout)
-  listings = listings_of(layout.cases)
-  refuse_loads_never_in_full(layout.loads, listings)
+  listings = groups.listings_of(layout.cases)
+  groups.refuse_mismatches(layout, listings)
   in_chosen_case = chosen.map(name => legs_in(case_named(name, layout.cases), layout, legs))
   if layout.cases.is_empty() { return Findings { legs, cases: [] } }
 
@@ -229,7 +207,7 @@ pub fn check(layout: Layout, chosen: Text? = none) -> Findings {
 }
 
 fn case_named(name: Str, cases: [Case]) -> read Case {
-  cases.first_where(case => case.name == name) else fail Mismatch.unknown_case(name)
+  cases.first_where(case => case.name == name) else fail UnknownCase { name }
 }
 
 // Given the legs under every load in full, returns the same legs in one case.
@@ -371,57 +349,4 @@ fn first_highest(totals: [i128]) -> Int {
   claim every total in totals[..result] { total < totals[result] }
 
   totals.find_max_by(total => total) else panic("there's a total for each case")
-}
-
-fn refuse_unknown_groups(layout: Layout) {
-  claim succeeds == are_groups_known(layout)
-
-  groups = Set.of(layout.loads.filter_map(load => load.group))
-  for case in layout.cases {
-    for group, _ in case.percentages {
-      if not groups.has(group) { fail Mismatch.unknown_group(case.line, group) }
-    }
-  }
-}
-
-fn listings_of(cases: [Case]) -> Listings {
-  claim are_listings_of(result, cases)
-
-  var listings: Listings = Map()
-  for at, case in cases {
-    invariant are_listings_of(listings, cases[..at])
-
-    spec before = listings
-    for group, percent in case.percentages {
-      invariant every other: Text {
-        every position: Int {
-          listed(listings, other, position)
-            == if position == at and not _rest.has(other) {
-              case.percentages.get(other)
-            } else {
-              listed(before, other, position)
-            }
-        }
-      }
-
-      listings.get_or_insert(group, Map()).put(at, percent)
-    }
-  }
-
-  listings
-}
-
-fn refuse_loads_never_in_full(loads: [Load], listings: Listings) {
-  claim succeeds == every load in loads {
-    if load.group is some(group) {
-      any at: Int { (listed(listings, group, at) else 0) >= 100 }
-    }
-  }
-
-  for load in loads {
-    group = load.group else continue
-    is_counted =
-      listings.get(group) is some(listing) and listing.any((_, percent) => percent >= in_full)
-    if not is_counted { fail Mismatch.never_in_full(load.line, group) }
-  }
 }

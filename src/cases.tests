@@ -1,37 +1,10 @@
+import ./groups { Mismatch }
 import ./parser
 
 const one_bay = "standard A limit 10kN\nbay west weight 1kN on A:1\n"
 
-fn check_with(lines: Str, chosen: Text? = none) -> Findings {
+pub fn check_with(lines: Str, chosen: Text? = none) -> Findings {
   check(parser.parse("{one_bay}{lines}"), chosen)
-}
-
-test "a group that's never counted in full stops the check, at its first load" {
-  loads = """
-    deck west level 2 load 3kN group lift2
-    deck west level 1 load 3kN group lift1
-    deck west level 1 load 1kN group lift1
-    """
-  cases = each(
-    "case top lift2:100% lift1:99%",
-    "case top lift2:100%",
-    "case a lift1:50% lift2:1000%\ncase b lift1:50%",
-  )
-  expect check_with("{loads}\n{cases}") fails Mismatch.never_in_full(4, "lift1")
-  expect check_with("{loads}\n{cases}\ncase low lift1:100%").legs.keys() == ["A"]
-}
-
-test "a group stops the check if there are no cases, even if it weighs nothing" {
-  expect check_with(
-    "tie level 1 load {each("3kN", "0N")} group storm on A:1"
-  ) fails Mismatch.never_in_full(3, "storm")
-}
-
-test "a case can't list a group that no load has" {
-  group = each("strom", "Storm", "storm\u{200b}", "west", "A", "gale")
-  expect check_with(
-    "tie level 1 load 3kN group storm on A:1\ncase gale {group}:150%"
-  ) fails Mismatch.unknown_group(4, group)
 }
 
 test "a case counts ungrouped loads in full, its groups at their percentages, and no others" {
@@ -117,7 +90,7 @@ test "choosing a case changes none of the other findings" {
 
 test "the chosen name has to be a case's, spelled exactly" {
   name = each("Idle", "idl", "idle ", "idle\u{200b}", "north", "west", "A")
-  expect check_with(each(two_winds, ""), name) fails Mismatch.unknown_case(name)
+  expect check_with(each(two_winds, ""), name) fails UnknownCase { name }
 }
 
 test "a flaw in the layout stops the check whichever case is chosen" {

@@ -6,6 +6,7 @@ import io
 import system
 import ./cases
 import ./grammar
+import ./groups
 import ./messages
 import ./parser
 import ./report
@@ -96,7 +97,8 @@ fn main() -> u8 {
       NotUtf8(_) => "the layout isn't UTF-8 text"
       parser.BadLine(bad) => messages.for_bad_line(bad)
       takedown.Gap(gap) => messages.for_gap(gap)
-      cases.Mismatch(mismatch) => messages.for_mismatch(mismatch)
+      groups.Mismatch(mismatch) => messages.for_mismatch(mismatch)
+      cases.UnknownCase(unknown) => messages.for_unknown_case(unknown)
     }
 
     return report_error(exit_stopped, message)

@@ -1,5 +1,6 @@
 // Says why a check was stopped, and what to write instead.
-import ./cases { Mismatch }
+import ./cases { UnknownCase }
+import ./groups { Mismatch }
 import ./parser { BadLine, Keyword, Mistake }
 import ./takedown { Gap }
 
@@ -50,6 +51,9 @@ pub fn for_mismatch(mismatch: Mismatch) -> Text {
   match mismatch {
     :unknown_group(line, group) => "line {line}: this case lists group {group}, which no load has"
     :never_in_full(line, group) => "line {line}: no case counts group {group} at 100% or more"
-    :unknown_case(name) => "the layout has no case named '{name}'"
   }
+}
+
+pub fn for_unknown_case(unknown: UnknownCase) -> Text {
+  "the layout has no case named '{unknown.name}'"
 }

@@ -1,21 +1,6 @@
 // The lemmas behind the claims of `check`, and the terms that only its helpers' claims use.
 part of cases
 
-spec fn listed(listings: Listings, group: Str, at: Int) -> Percent? {
-  listing = try listings.get(group)
-  listing.get(at)
-}
-
-// Whether the listings say just what the cases do.
-spec fn are_listings_of(listings: Listings, cases: [Case]) -> Bool {
-  every group: Text {
-    every at: Int {
-      listed(listings, group, at)
-        == if 0 <= at < cases.size { cases[at].percentages.get(group) } else { none }
-    }
-  }
-}
-
 spec fn are_in_full(shares: [Share]) -> Bool {
   every share in shares {
     share.newtons == rounded_share(share.weight, 100, share.parts, share.whole)
