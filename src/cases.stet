@@ -1,4 +1,5 @@
-// Load cases: each counts some groups of loads at its own percentages, and leaves the rest out.
+// Finds what each leg carries in its worst case, and in any case that was asked for. A case counts
+// some groups of loads at its own percentages, and leaves the rest out.
 import ./grammar { are_cases_distinct }
 import ./groups { Listings, are_groups_known, are_listings_of, are_loads_counted }
 import ./layout { Case, Layout, Load }
@@ -17,18 +18,20 @@ pub data UnknownCase { name: Text }
 // lists no group.
 pub data Outcome { case: Text, is_idle: Bool, overloaded: List<Text> }
 
-// Each standard's leg in its worst case, by name, and each case's outcome, both in the layout's
-// order. If there are no cases, the legs are under every load in full.
 pub type Findings {
-  pub readonly legs: Map<Text, Leg>,
-  pub readonly cases: List<Outcome>,
+  // Each standard's leg in its worst case, by name and in the layout's order. If there are no
+  // cases, that's under every load in full.
+  pub readonly worst_legs: Map<Text, Leg>,
+
+  // One for each case, in the layout's order.
+  pub readonly outcomes: List<Outcome>,
 
   // The same legs in the case that was asked for, if one was. They may pass when the scaffold
   // doesn't, so a verdict never comes from these.
   pub readonly in_chosen_case: Map<Text, Leg>? = none,
 }
   // Either every leg names its case or none does, so one set of columns fits them all.
-  claim every _, leg in @legs { (leg.case is none) == @cases.is_empty() }
+  claim every _, leg in @worst_legs { (leg.case is none) == @outcomes.is_empty() }
   claim if @in_chosen_case is some(legs) {
     every _, leg in legs { leg.case is not none }
   }
@@ -73,7 +76,7 @@ spec fn is_in_first_case(leg: Leg, layout: Layout, name: Str) -> Bool {
 }
 
 // Whether there's a leg for each standard, in the layout's order, with its limit and in this case.
-spec fn are_legs_in(case: Case, legs: Map<Text, Leg>, layout: Layout) -> Bool {
+spec fn are_legs_in_case(case: Case, legs: Map<Text, Leg>, layout: Layout) -> Bool {
   legs.keys() == layout.standards.keys() and every name, leg in legs {
     layout.standards.get(name)?.limit == leg.limit and is_in_case(leg, case, layout.loads, name)
   }
@@ -92,6 +95,13 @@ spec fn is_outcome_of(outcome: Outcome, case: Case, layout: Layout, names: [Text
     and outcome.overloaded == names.filter(name => overloads(case, layout, name))
 }
 
+// Whether there's an outcome for each case, in the layout's order, that covers every standard.
+spec fn are_outcomes_of(outcomes: [Outcome], layout: Layout) -> Bool {
+  outcomes.size == layout.cases.size and every at, case in layout.cases {
+    is_outcome_of(outcomes[at], case, layout, layout.standards.keys())
+  }
+}
+
 // Checks every case of a layout, or if it has none, every load at once. If a case is chosen by its
 // name, it also finds each leg in that one.
 pub fn check(layout: Layout, chosen: Text? = none) -> Findings {
@@ -102,15 +112,15 @@ pub fn check(layout: Layout, chosen: Text? = none) -> Findings {
       and (chosen is none or any case in layout.cases { case.name == chosen }))
 
   // Each standard has a leg, in the layout's order and with that standard's limit.
-  claim if succeeds { result.legs.keys() == layout.standards.keys() }
+  claim if succeeds { result.worst_legs.keys() == layout.standards.keys() }
   claim if succeeds {
-    every name, leg in result.legs { layout.standards[name].limit == leg.limit }
+    every name, leg in result.worst_legs { layout.standards[name].limit == leg.limit }
   }
 
   // Without cases, a leg has its share of every load in full, and no weight goes missing.
   claim if succeeds and layout.cases.is_empty() {
-    carried(result.legs) * 1000 >= layout.loads.sum(load => load.weight.units)
-      and every name, leg in result.legs {
+    carried(result.worst_legs) * 1000 >= layout.loads.sum(load => load.weight.units)
+      and every name, leg in result.worst_legs {
         leg.case is none
           and leg.total == layout.loads.sum(load => share_on(load, 100, name))
           and are_shares_of(leg.shares, layout.loads, name)
@@ -119,24 +129,20 @@ pub fn check(layout: Layout, chosen: Text? = none) -> Findings {
 
   // No case puts more on a leg than its total, and the leg is shown in the first that puts as much.
   claim if succeeds {
-    every name, leg in result.legs {
+    every name, leg in result.worst_legs {
       every case in layout.cases { total_in(case, layout.loads, name) <= leg.total }
     }
   }
 
   claim if succeeds and not layout.cases.is_empty() {
-    every name, leg in result.legs { is_in_first_case(leg, layout, name) }
+    every name, leg in result.worst_legs { is_in_first_case(leg, layout, name) }
   }
 
   // Each case has its outcome.
-  claim if succeeds {
-    result.cases.size == layout.cases.size and every at, case in layout.cases {
-      is_outcome_of(result.cases[at], case, layout, layout.standards.keys())
-    }
-  }
+  claim if succeeds { are_outcomes_of(result.outcomes, layout) }
 
   // The scaffold never passes if some case overloads a leg.
-  claim if succeeds and all_within_limits(result.legs) {
+  claim if succeeds and all_within_limits(result.worst_legs) {
     every case in layout.cases {
       every name, _ in layout.standards { not overloads(case, layout, name) }
     }
@@ -144,7 +150,7 @@ pub fn check(layout: Layout, chosen: Text? = none) -> Findings {
 
   // However the cases are written, they can't hide a load from a leg.
   claim if succeeds {
-    every name, leg in result.legs {
+    every name, leg in result.worst_legs {
       every load in layout.loads { leg.total >= share_on(load, 100, name) }
     }
   }
@@ -152,7 +158,7 @@ pub fn check(layout: Layout, chosen: Text? = none) -> Findings {
   // No weight that a case counts goes missing, in that case or from the totals that are reported.
   claim if succeeds {
     every case in layout.cases {
-      carried(result.legs) >= carried_in(case, layout.loads, layout.standards.keys())
+      carried(result.worst_legs) >= carried_in(case, layout.loads, layout.standards.keys())
         and carried_in(case, layout.loads, layout.standards.keys()) * 100_000
           >= weight_in(case, layout.loads)
     }
@@ -161,67 +167,53 @@ pub fn check(layout: Layout, chosen: Text? = none) -> Findings {
   // If a case is chosen, and only then, every leg is also given in that case.
   claim if succeeds { (result.in_chosen_case is none) == (chosen is none) }
   claim if succeeds and result.in_chosen_case is some(shown) {
-    any case in layout.cases { case.name == chosen and are_legs_in(case, shown, layout) }
+    any case in layout.cases {
+      case.name == chosen and are_legs_in_case(case, shown, layout)
+    }
   }
 
   // A leg is the same in a case that's chosen as when that case is its worst.
   claim if succeeds and are_cases_distinct(layout.cases) and result.in_chosen_case is some(shown) {
-    every name, worst in result.legs {
+    every name, worst in result.worst_legs {
       if worst.case == chosen { shown[name] == worst }
     }
   }
 
   // A leg that's shown as overloaded in the chosen case is never under a PASS.
-  claim if succeeds and all_within_limits(result.legs) and result.in_chosen_case is some(shown) {
+  claim if succeeds
+      and all_within_limits(result.worst_legs)
+      and result.in_chosen_case is some(shown) {
     all_within_limits(shown)
   }
 
-  // This takes every load, so a gap stops the check whichever cases the load is in.
-  legs = take_down(layout)
+  // These steps stop the check, in the order that problems are reported. The first takes every
+  // load, so it finds a gap whichever cases the load is in. The last is needed even if there are no
+  // cases, since any name that was chosen is then unknown.
+  full_legs = take_down(layout)
   listings = groups.listings_of(layout.cases)
   groups.refuse_mismatches(layout, listings)
-  in_chosen_case = chosen.map(name => legs_in(case_named(name, layout.cases), layout, legs))
-  if layout.cases.is_empty() { return Findings { legs, cases: [] } }
+  chosen_case = chosen.map(name => case_named(name, layout.cases))
 
-  findings = Findings { ..worst_cases(layout, legs, listings), in_chosen_case }
-  prove every case in layout.cases {
-    carried_in(case, layout.loads, layout.standards.keys()) * 100_000
-      >= weight_in(case, layout.loads)
-  } by {
-    no_weight_is_lost(case, layout)
-  }
+  if layout.cases.is_empty() { return Findings { worst_legs: full_legs, outcomes: [] } }
 
-  prove every case in layout.cases {
-    carried(findings.legs) >= carried_in(case, layout.loads, layout.standards.keys())
-  } by {
-    worst_legs_cover(case, layout.loads, findings.legs)
-  }
-
-  prove every name, leg in findings.legs {
-    every load in layout.loads { leg.total >= share_on(load, 100, name) }
-  } by {
-    no_load_is_hidden(layout, name, leg.total)
-  }
-
-  findings
+  (worst_legs, outcomes) = compare_cases(layout, full_legs, listings)
+  proof nothing_goes_missing(layout, worst_legs)
+  in_chosen_case = chosen_case.map(case => legs_in(case, layout, full_legs))
+  Findings { worst_legs, outcomes, in_chosen_case }
 }
 
 fn case_named(name: Str, cases: [Case]) -> read Case {
   cases.first_where(case => case.name == name) else fail UnknownCase { name }
 }
 
-// Given the legs under every load in full, returns the same legs in one case.
-fn legs_in(case: Case, layout: Layout, legs: Map<Text, Leg>) -> Map<Text, Leg> {
-  proved require legs.keys() == layout.standards.keys()
-  proved require every name, leg in legs {
-    layout.standards.get(name)?.limit == leg.limit and are_shares_of(leg.shares, layout.loads, name)
-  }
-
-  claim are_legs_in(case, result, layout)
+// Returns every leg in one case.
+fn legs_in(case: Case, layout: Layout, full_legs: Map<Text, Leg>) -> Map<Text, Leg> {
+  proved require are_legs_in_full(full_legs, layout)
+  claim are_legs_in_case(case, result, layout)
 
   var factored_legs = Map<Text, Leg>()
-  for name, leg in legs {
-    invariant factored_legs.keys() + _rest.keys() == legs.keys()
+  for name, leg in full_legs {
+    invariant factored_legs.keys() + _rest.keys() == full_legs.keys()
     invariant every done, each in factored_legs {
       layout.standards.get(done)?.limit == each.limit and is_in_case(each, case, layout.loads, done)
     }
@@ -235,20 +227,17 @@ fn legs_in(case: Case, layout: Layout, legs: Map<Text, Leg>) -> Map<Text, Leg> {
   factored_legs
 }
 
-// Given the legs under every load in full, finds each one's worst case. Its claims are those of
-// `check`.
-fn worst_cases(layout: Layout, legs: Map<Text, Leg>, listings: Listings) -> Findings {
+// Returns each leg in its worst case, and each case's outcome. Both come from a leg's total in
+// every case, which is costly to work out, so they're found together.
+fn compare_cases(
+  layout: Layout,
+  full_legs: Map<Text, Leg>,
+  listings: Listings,
+) -> (Map<Text, Leg>, List<Outcome>) {
   proved require not layout.cases.is_empty() and are_listings_of(listings, layout.cases)
-  proved require every name, leg in legs {
-    layout.standards.get(name)?.limit == leg.limit and are_shares_of(leg.shares, layout.loads, name)
-  }
-
-  claim result.legs.keys() == legs.keys()
-  claim every name, leg in result.legs { is_worst(leg, layout, name) }
-  claim result.cases.size == layout.cases.size
-  claim every at, case in layout.cases {
-    is_outcome_of(result.cases[at], case, layout, legs.keys())
-  }
+  proved require are_legs_in_full(full_legs, layout)
+  claim are_worst_legs(result.0, layout)
+  claim are_outcomes_of(result.1, layout)
 
   var worst_legs = Map<Text, Leg>()
   var outcomes = layout.cases.map(case => Outcome {
@@ -257,8 +246,8 @@ fn worst_cases(layout: Layout, legs: Map<Text, Leg>, listings: Listings) -> Find
     overloaded: [],
   })
 
-  for name, leg in legs {
-    invariant worst_legs.keys() + _rest.keys() == legs.keys()
+  for name, leg in full_legs {
+    invariant worst_legs.keys() + _rest.keys() == full_legs.keys()
 
     // Each leg so far is in its worst case, and is in the outcome of each case that overloads it.
     invariant every done, worst in worst_legs { is_worst(worst, layout, done) }
@@ -281,7 +270,7 @@ fn worst_cases(layout: Layout, legs: Map<Text, Leg>, listings: Listings) -> Find
     prove worst_legs.keys() == names + [name]
   }
 
-  Findings { legs: worst_legs, cases: outcomes }
+  (worst_legs, outcomes)
 }
 
 // Adds a leg's name to the outcome of each case whose total it can't carry.

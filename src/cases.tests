@@ -15,7 +15,7 @@ test "a case counts ungrouped loads in full, its groups at their percentages, an
     deck west level 3 load 3kN group lift3
     case low lift1:100% lift2:100%
     case top lift3:200% lift2:50%
-    """).legs["A"]
+    """).worst_legs["A"]
   expect leg.case == "top" and leg.total == 8800
   expect leg.shares.map(share => (share.line, share.percent, share.newtons))
     == [(2, 100, 1000), (3, 100, 300), (5, 50, 1500), (6, 200, 6000)]
@@ -32,7 +32,7 @@ test "the worst case goes by rounded totals, and is the first of several that ti
   (first, second, third) =
     each(("one", "two", "three"), ("two", "three", "one"), ("three", "one", "two"))
   cases = [first, second, third].map(group => "case {group} {group}:100%").join("\n")
-  leg = check_with("{loads}\ncase idle\n{cases}").legs["A"]
+  leg = check_with("{loads}\ncase idle\n{cases}").worst_legs["A"]
   expect leg.case == first and leg.total == 1002
 }
 
@@ -46,13 +46,13 @@ test "a case names every leg that it overloads, even one that has a worse case" 
     case breeze gust:100%
     case idle
     """)
-  expect findings.cases.map(outcome => outcome.overloaded.join(" ")) == ["A 0", "0", "0", ""]
-  expect findings.legs.map((_, leg) => leg.case) == ["gale", "gale"]
+  expect findings.outcomes.map(outcome => outcome.overloaded.join(" ")) == ["A 0", "0", "0", ""]
+  expect findings.worst_legs.map((_, leg) => leg.case) == ["gale", "gale"]
 }
 
 test "a case's total may be larger than any one number" {
   heaviest = "tie level 1 load 9223372036854775.807N group g on A:{Int.max_value()}\n"
-  expect check_with("{heaviest.repeat(200)}case most g:1000%").legs["A"].total
+  expect check_with("{heaviest.repeat(200)}case most g:1000%").worst_legs["A"].total
     == i128(92_233_720_368_547_759) * 200 + 1000
 }
 
@@ -78,7 +78,7 @@ test "finds every leg in the chosen case, even where it has a worse one" {
 }
 
 test "a leg is the same in a case that's chosen as when that case is its worst" {
-  worst = check_with(two_winds).legs
+  worst = check_with(two_winds).worst_legs
   expect legs_asked_for(two_winds, "gust")["A"] == worst["A"]
   expect legs_asked_for(two_winds, "gale")["B"] == worst["B"]
 }

@@ -12,7 +12,7 @@ test "a group that's never counted in full stops the check, at its first load" {
     "case a lift1:50% lift2:1000%\ncase b lift1:50%",
   )
   expect check_with("{loads}\n{cases}") fails Mismatch.never_in_full(4, "lift1")
-  expect check_with("{loads}\n{cases}\ncase low lift1:100%").legs.keys() == ["A"]
+  expect check_with("{loads}\n{cases}\ncase low lift1:100%").worst_legs.keys() == ["A"]
 }
 
 test "a group stops the check if there are no cases, even if it weighs nothing" {

@@ -47,10 +47,10 @@ fn check_file(file: cli.FileOrDash, chosen: Text?) -> cases.Findings {
   claim if succeeds {
     every parser.parse(text) returned layout {
       if layout.cases.is_empty() {
-        takedown.carried(result.legs) * 1000 >= grammar.weight_in(text.lines())
+        takedown.carried(result.worst_legs) * 1000 >= grammar.weight_in(text.lines())
       } else {
         every case in layout.cases {
-          takedown.carried(result.legs) * 100_000 >= cases.weight_in(case, layout.loads)
+          takedown.carried(result.worst_legs) * 100_000 >= cases.weight_in(case, layout.loads)
         }
       }
     }
@@ -74,7 +74,7 @@ fn main() -> u8 {
     if io.with_stdout failed _ {
       result == 3
     } else {
-      result == (if takedown.all_within_limits(findings.legs) { 0 } else { 1 })
+      result == (if takedown.all_within_limits(findings.worst_legs) { 0 } else { 1 })
         and io.printed() == report.render(findings).bytes
     }
   }
@@ -108,5 +108,5 @@ fn main() -> u8 {
     return report_error(exit_report_lost, "the report is incomplete: {e}")
   }
 
-  if takedown.overloaded(findings.legs).is_empty() { exit_passed } else { exit_overloaded }
+  if takedown.overloaded(findings.worst_legs).is_empty() { exit_passed } else { exit_overloaded }
 }

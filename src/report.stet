@@ -28,10 +28,10 @@ table Column | heading: Str        | alignment: unicode.Align {
 
 pub fn render(findings: Findings) -> Text {
   // The verdict is on the whole scaffold, whichever case is shown.
-  claim result.ends_with("\n{verdict(findings.legs)}\n")
+  claim result.ends_with("\n{verdict(findings.worst_legs)}\n")
 
   // An overload is never played down.
-  claim every name, worst in findings.legs {
+  claim every name, worst in findings.worst_legs {
     gives_worst(result, name, worst, shown_legs(findings))
   }
 
@@ -42,10 +42,10 @@ pub fn render(findings: Findings) -> Text {
     report.add("{heading(kind, name, leg)}\n{breakdown(kind, leg)}\n")
   }
 
-  if kind is :worst_cases { report.add("{case_table(findings.cases)}\n") }
+  if kind is :worst_cases { report.add("{case_table(findings.outcomes)}\n") }
   report.add(summary(kind, legs))
-  if kind is :chosen_case { report.add(worse_overloads(findings.legs, legs)) }
-  report.add("\n{verdict(findings.legs)}\n")
+  if kind is :chosen_case { report.add(worse_overloads(findings.worst_legs, legs)) }
+  report.add("\n{verdict(findings.worst_legs)}\n")
   report
 }
 
@@ -53,7 +53,7 @@ fn kind_of(findings: Findings) -> Kind {
   claim every _, leg in shown_legs(findings) { suits(result, leg) }
 
   if findings.in_chosen_case is not none { return :chosen_case }
-  if findings.cases.is_empty() { :without_cases } else { :worst_cases }
+  if findings.outcomes.is_empty() { :without_cases } else { :worst_cases }
 }
 
 // Whether this kind of report gives a case for a leg exactly if the leg has one.
@@ -70,7 +70,7 @@ spec fn gives_worst(text: [u8], name: Str, worst: Leg, shown: Map<Text, Leg>) ->
 }
 
 fn shown_legs(findings: Findings) -> read Map<Text, Leg> {
-  findings.in_chosen_case else findings.legs
+  findings.in_chosen_case else findings.worst_legs
 }
 
 fn heading(kind: Kind, name: Str, leg: Leg) -> Text {
@@ -173,24 +173,24 @@ fn describe(source: Source) -> Text {
   }
 }
 
-fn case_table(cases: [Outcome]) -> Text { table_of([:case, :result], case_rows(cases)) }
+fn case_table(outcomes: [Outcome]) -> Text { table_of([:case, :result], case_rows(outcomes)) }
 
-fn case_rows(cases: [Outcome]) -> List<List<Text>> {
-  claim result.size == cases.size
-  claim every at, each in cases { result[at] == [each.case, case_result(each)] }
+fn case_rows(outcomes: [Outcome]) -> List<List<Text>> {
+  claim result.size == outcomes.size
+  claim every at, outcome in outcomes { result[at] == [outcome.case, case_result(outcome)] }
 
-  cases.map(each => [each.case, case_result(each)])
+  outcomes.map(outcome => [outcome.case, case_result(outcome)])
 }
 
 // A mistyped case can be read as an idle one, so a reader has to be able to see which are.
-fn case_result(case: Outcome) -> Text {
-  claim result.starts_with("passes") == case.overloaded.is_empty()
-  claim (result == "passes") == (case.overloaded.is_empty() and not case.is_idle)
-  claim if case.is_idle { result.ends_with(" (counts no group)") }
+fn case_result(outcome: Outcome) -> Text {
+  claim result.starts_with("passes") == outcome.overloaded.is_empty()
+  claim (result == "passes") == (outcome.overloaded.is_empty() and not outcome.is_idle)
+  claim if outcome.is_idle { result.ends_with(" (counts no group)") }
 
-  remark = if case.is_idle { " (counts no group)" } else { "" }
-  if case.overloaded.is_empty() { return "passes{remark}" }
-  "overloads {case.overloaded.join(", ")}{remark}"
+  remark = if outcome.is_idle { " (counts no group)" } else { "" }
+  if outcome.overloaded.is_empty() { return "passes{remark}" }
+  "overloads {outcome.overloaded.join(", ")}{remark}"
 }
 
 fn summary(kind: Kind, legs: Map<Text, Leg>) -> Text {

@@ -7,11 +7,23 @@ spec fn are_in_full(shares: [Share]) -> Bool {
   }
 }
 
+// Whether there's a leg for each standard, in the layout's order, with its limit and under every
+// load in full, as `take_down` gives them.
+spec fn are_legs_in_full(legs: Map<Text, Leg>, layout: Layout) -> Bool {
+  legs.keys() == layout.standards.keys() and every name, leg in legs {
+    layout.standards.get(name)?.limit == leg.limit and are_shares_of(leg.shares, layout.loads, name)
+  }
+}
+
 // All that `check` claims of one leg, if there are cases.
 spec fn is_worst(leg: Leg, layout: Layout, name: Str) -> Bool {
   layout.standards.get(name)?.limit == leg.limit
     and is_in_first_case(leg, layout, name)
     and every case in layout.cases { total_in(case, layout.loads, name) <= leg.total }
+}
+
+spec fn are_worst_legs(legs: Map<Text, Leg>, layout: Layout) -> Bool {
+  legs.keys() == layout.standards.keys() and every name, leg in legs { is_worst(leg, layout, name) }
 }
 
 // The code works from a leg's shares, and the claims from the loads. They give the same totals.
@@ -41,6 +53,31 @@ proof fn shares_agree(case: Case, shares: [Share], full: [Share], loads: [Load],
     loads[..loads.size - 1],
     name,
   )
+}
+
+// The worst legs carry all the weight of any one case, and each its full share of any one load.
+proof fn nothing_goes_missing(layout: Layout, worst_legs: Map<Text, Leg>) {
+  require is_complete(layout) and are_loads_counted(layout) and not layout.cases.is_empty()
+  require are_worst_legs(worst_legs, layout)
+
+  claim every case in layout.cases {
+    carried_in(case, layout.loads, layout.standards.keys()) * 100_000
+      >= weight_in(case, layout.loads)
+  } by {
+    no_weight_is_lost(case, layout)
+  }
+
+  claim every case in layout.cases {
+    carried(worst_legs) >= carried_in(case, layout.loads, layout.standards.keys())
+  } by {
+    worst_legs_cover(case, layout.loads, worst_legs)
+  }
+
+  claim every name, leg in worst_legs {
+    every load in layout.loads { leg.total >= share_on(load, 100, name) }
+  } by {
+    no_load_is_hidden(layout, name, leg.total)
+  }
 }
 
 proof fn no_load_is_hidden(layout: Layout, name: Str, total: Int) {
