@@ -89,11 +89,8 @@ pub spec fn carried(legs: Map<Text, Leg>) -> Int { legs.values().sum(leg => leg.
 pub fn take_down(layout: Layout) -> Map<Text, Leg> {
   claim succeeds == is_complete(layout)
 
-  // Each standard has a leg, with that standard's limit.
-  claim if succeeds {
-    every name: Text { result.has(name) == layout.standards.has(name) }
-  }
-
+  // Each standard has a leg, in the layout's order and with that standard's limit.
+  claim if succeeds { result.keys() == layout.standards.keys() }
   claim if succeeds {
     every name, leg in result { layout.standards[name].limit == leg.limit }
   }
@@ -113,9 +110,6 @@ pub fn take_down(layout: Layout) -> Map<Text, Leg> {
   claim if succeeds {
     every name, leg in result { are_shares_of(leg.shares, layout.loads, name) }
   }
-
-  // The legs are in the layout's order.
-  claim if succeeds { result.keys() == layout.standards.keys() }
 
   // No weight goes missing.
   claim if succeeds {
@@ -144,10 +138,7 @@ fn unloaded_legs(layout: Layout) -> Map<Text, Leg> {
   claim succeeds
     == (layout.standards.size > 0
       and every _, standard in layout.standards { standard.limit is not none })
-  claim if succeeds {
-    every name: Text { result.has(name) == layout.standards.has(name) }
-  }
-
+  claim if succeeds { result.keys() == layout.standards.keys() }
   claim if succeeds {
     every name, leg in result { layout.standards[name].limit == leg.limit and leg.total == 0 }
   }
@@ -155,8 +146,6 @@ fn unloaded_legs(layout: Layout) -> Map<Text, Leg> {
   claim if succeeds {
     every _, leg in result { leg.shares.is_empty() and leg.case is none }
   }
-
-  claim if succeeds { result.keys() == layout.standards.keys() }
 
   if layout.standards.is_empty() { fail Gap.no_standards }
 
@@ -174,7 +163,7 @@ fn share_out(load: Load, edit legs: Map<Text, Leg>) {
   claim succeeds
     == (load.proportions.values().sum() > 0
       and every name, _ in load.proportions { (old legs).has(name) })
-  claim every name: Text { legs.has(name) == (old legs).has(name) }
+  claim legs.keys() == (old legs).keys()
   claim every name, leg in legs {
     leg.limit == (old legs)[name].limit and leg.case == (old legs)[name].case
   }
@@ -185,7 +174,6 @@ fn share_out(load: Load, edit legs: Map<Text, Leg>) {
     }
   }
 
-  claim legs.keys() == (old legs).keys()
   claim if succeeds {
     every name, leg in legs { has_taken(leg.shares, (old legs)[name].shares, load, name) }
   }
