@@ -3,10 +3,10 @@
 import ./grammar { are_cases_distinct }
 import ./groups { Listings, are_groups_known, are_listings_of, are_loads_counted }
 import ./layout { Case, Layout, Load }
-import ./shares { Parts, Percent, rounded_share }
+import ./shares { Parts, Percent, rounded_share, to_millinewtons }
 import ./takedown {
-  Leg, Share, all_within_limits, are_factored, are_shares_of, carried, is_complete, is_share_of,
-  is_supported, newtons_in, percent_in, share_on, take_down,
+  Leg, Share, all_within_limits, are_factored, are_shares_in_full, carried, is_complete,
+  is_share_of, is_supported, newtons_in, percent_in, share_on, take_down,
 }
 
 part proofs/cases
@@ -46,14 +46,14 @@ spec fn carried_in(case: Case, loads: [Load], names: [Text]) -> Int {
   names.sum(name => total_in(case, loads, name))
 }
 
-// The weight that a case counts, in hundredths of a millinewton.
-pub spec fn weight_in(case: Case, loads: [Load]) -> Int {
-  loads.sum(load => load.weight.units * percent_in(case, load.group))
+// The weight of the loads at a case's percentages, rounded up to a whole millinewton.
+pub spec fn millinewtons_counted(case: Case, loads: [Load]) -> Int {
+  loads.sum(load => load.weight.units * percent_in(case, load.group)).ceil_div(100)
 }
 
 // Whether there's one share for each load that names the standard and counts in the case, in their
 // order, and no other.
-spec fn are_shares_in(case: Case, shares: [Share], loads: [Load], name: Str) -> Bool {
+spec fn are_shares_in_case(case: Case, shares: [Share], loads: [Load], name: Str) -> Bool {
   counted = loads.filter(load => load.proportions.has(name) and percent_in(case, load.group) > 0)
   shares.size == counted.size and every at, share in shares {
     is_share_of(share, counted[at], percent_in(case, counted[at].group), name)
@@ -64,7 +64,7 @@ spec fn are_shares_in(case: Case, shares: [Share], loads: [Load], name: Str) -> 
 spec fn is_in_case(leg: Leg, case: Case, loads: [Load], name: Str) -> Bool {
   leg.case == case.name
     and leg.total == total_in(case, loads, name)
-    and are_shares_in(case, leg.shares, loads, name)
+    and are_shares_in_case(case, leg.shares, loads, name)
 }
 
 // Whether a leg is the named standard's in one of the cases, and every case before that is lighter.
@@ -85,7 +85,7 @@ spec fn are_legs_in_case(case: Case, legs: Map<Text, Leg>, layout: Layout) -> Bo
 // Whether a case puts more on the named standard than its limit.
 spec fn overloads(case: Case, layout: Layout, name: Str) -> Bool {
   layout.standards.get(name)?.limit is some(limit)
-    and total_in(case, layout.loads, name) * 1000 > limit.units
+    and to_millinewtons(total_in(case, layout.loads, name)) > limit.units
 }
 
 // Whether an outcome is this case's, and lists just those of the names that it overloads, in order.
@@ -119,11 +119,11 @@ pub fn check(layout: Layout, chosen: Text? = none) -> Findings {
 
   // Without cases, a leg has its share of every load in full, and no weight goes missing.
   claim if succeeds and layout.cases.is_empty() {
-    carried(result.worst_legs) * 1000 >= layout.loads.sum(load => load.weight.units)
+    to_millinewtons(carried(result.worst_legs)) >= layout.loads.sum(load => load.weight.units)
       and every name, leg in result.worst_legs {
         leg.case is none
           and leg.total == layout.loads.sum(load => share_on(load, 100, name))
-          and are_shares_of(leg.shares, layout.loads, name)
+          and are_shares_in_full(leg.shares, layout.loads, name)
       }
   }
 
@@ -159,8 +159,8 @@ pub fn check(layout: Layout, chosen: Text? = none) -> Findings {
   claim if succeeds {
     every case in layout.cases {
       carried(result.worst_legs) >= carried_in(case, layout.loads, layout.standards.keys())
-        and carried_in(case, layout.loads, layout.standards.keys()) * 100_000
-          >= weight_in(case, layout.loads)
+        and to_millinewtons(carried_in(case, layout.loads, layout.standards.keys()))
+          >= millinewtons_counted(case, layout.loads)
     }
   }
 
@@ -282,7 +282,7 @@ fn note_overloads(name: Str, leg: Leg, totals: [i128], edit outcomes: List<Outco
       and outcome.is_idle == (old outcomes)[at].is_idle
       and outcome.overloaded
         == (old outcomes)[at].overloaded
-          + if totals[at] * 1000 > leg.limit.units { [name] } else { [] }
+          + if to_millinewtons(totals[at]) > leg.limit.units { [name] } else { [] }
   }
 
   for at, total in totals {
@@ -293,7 +293,7 @@ fn note_overloads(name: Str, leg: Leg, totals: [i128], edit outcomes: List<Outco
 // Given a leg under every load in full, returns its total in each case. A share is worked out only
 // for the cases that list its group, since a large layout has many cases that each list few groups.
 fn totals_by_case(leg: Leg, cases: [Case], listings: Listings) -> List<i128> {
-  proved require are_listings_of(listings, cases) and are_in_full(leg.shares)
+  proved require are_listings_of(listings, cases) and are_unfactored(leg.shares)
   claim result.size == cases.size
   claim every at, case in cases {
     result[at] == leg.shares.sum(share => newtons_in(case, share))

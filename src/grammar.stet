@@ -214,7 +214,7 @@ pub spec fn are_groups_distinct(loads: [Load]) -> Bool {
 }
 
 // The millinewtons that a line puts on the scaffold.
-pub spec fn weight_on(content: [u8]) -> Int {
+pub spec fn millinewtons_on_line(content: [u8]) -> Int {
   words = words_of(content)
   keyword = words.first() else return 0
   if keyword == "standard" or keyword == "case" { return 0 }
@@ -224,7 +224,9 @@ pub spec fn weight_on(content: [u8]) -> Int {
 }
 
 // The millinewtons that all of a file's lines put on the scaffold.
-pub spec fn weight_in(lines: [Str]) -> Int { lines.sum(content => weight_on(content)) }
+pub spec fn millinewtons_written(lines: [Str]) -> Int {
+  lines.sum(content => millinewtons_on_line(content))
+}
 
 // Whether a line has nothing that could make an editor show it as other than it is.
 pub spec fn is_plain(content: Str) -> Bool {

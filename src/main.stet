@@ -10,6 +10,7 @@ import ./groups
 import ./messages
 import ./parser
 import ./report
+import ./shares { to_millinewtons }
 import ./spelling
 import ./takedown
 
@@ -47,10 +48,12 @@ fn check_file(file: cli.FileOrDash, chosen: Text?) -> cases.Findings {
   claim if succeeds {
     every parser.parse(text) returned layout {
       if layout.cases.is_empty() {
-        takedown.carried(result.worst_legs) * 1000 >= grammar.weight_in(text.lines())
+        to_millinewtons(takedown.carried(result.worst_legs))
+          >= grammar.millinewtons_written(text.lines())
       } else {
         every case in layout.cases {
-          takedown.carried(result.worst_legs) * 100_000 >= cases.weight_in(case, layout.loads)
+          to_millinewtons(takedown.carried(result.worst_legs))
+            >= cases.millinewtons_counted(case, layout.loads)
         }
       }
     }

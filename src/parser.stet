@@ -111,7 +111,7 @@ pub fn parse(text: Str) -> Layout {
 
   // No weight is lost in the reading, and none can be hidden in a comment by an unusual line break.
   claim if succeeds {
-    result.loads.sum(load => load.weight.units) == grammar.weight_in(text.lines())
+    result.loads.sum(load => load.weight.units) == grammar.millinewtons_written(text.lines())
   }
 
   claim if succeeds {
@@ -146,7 +146,8 @@ pub fn parse(text: Str) -> Layout {
       load.line <= at and grammar.follows_its_bay(lines, load, draft.loads)
     }
 
-    invariant draft.loads.sum(load => load.weight.units) == grammar.weight_in(lines[..at])
+    invariant draft.loads.sum(load => load.weight.units)
+      == grammar.millinewtons_written(lines[..at])
     invariant every done in lines[..at] { grammar.is_plain(done) }
     invariant every done in lines[..at] { grammar.has_no_stray_hash(done) }
 
@@ -208,7 +209,7 @@ fn Draft.read_line(edit self, line: Int, content: Str) {
 
   claim if succeeds {
     @loads.sum(load => load.weight.units)
-      == (old @loads).sum(load => load.weight.units) + grammar.weight_on(content)
+      == (old @loads).sum(load => load.weight.units) + grammar.millinewtons_on_line(content)
   }
 
   claim if succeeds {

@@ -2,7 +2,7 @@
 import unicode
 import ./cases { Findings, Outcome }
 import ./layout { Source }
-import ./shares { Force }
+import ./shares { Force, to_millinewtons }
 import ./takedown { Leg, Share, all_within_limits, overloaded }
 
 type Kind =
@@ -59,14 +59,19 @@ fn kind_of(findings: Findings) -> Kind {
 // Whether this kind of report gives a case for a leg exactly if the leg has one.
 spec fn suits(kind: Kind, leg: Leg) -> Bool { (kind is :without_cases) == (leg.case is none) }
 
+// How far a leg is above its limit, rounded up. It's 0 or less if the leg passes.
+spec fn newtons_over(leg: Leg) -> Int {
+  (to_millinewtons(leg.total) - leg.limit.units).ceil_div(to_millinewtons(1))
+}
+
 // Whether a text gives this leg's worst overload, if it has one and is shown with less than that.
 spec fn gives_worst(text: [u8], name: Str, worst: Leg, shown: Map<Text, Leg>) -> Bool {
   leg = shown.get(name) else return true
   case = worst.case else return true
-  over = worst.total * 1000 - worst.limit.units
+  over = newtons_over(worst)
   over <= 0
     or leg.total >= worst.total
-    or text.contains("{name} is OVERLOADED by {(over + 999) / 1000} N in its worst case, {case}.\n")
+    or text.contains("{name} is OVERLOADED by {over} N in its worst case, {case}.\n")
 }
 
 fn shown_legs(findings: Findings) -> read Map<Text, Leg> {
@@ -233,9 +238,9 @@ fn summary_rows(kind: Kind, legs: Map<Text, Leg>) -> List<List<Text>> {
 }
 
 fn leg_result(leg: Leg) -> Text {
-  spec over = leg.total * 1000 - leg.limit.units
+  spec over = newtons_over(leg)
   claim if over <= 0 { result == "passes" }
-  claim if over > 0 { result == "OVERLOADED by {(over + 999) / 1000} N" }
+  claim if over > 0 { result == "OVERLOADED by {over} N" }
 
   if leg.passes() { "passes" } else { "OVERLOADED by {leg.excess()} N" }
 }

@@ -8,6 +8,10 @@ pub type Force = Newtons where it >= 0
 
 pub const millinewtons_per_newton = 1000
 
+// Claims compare a share or a total, in whole newtons, with a Force's units. This doesn't use the
+// constant above, so that a slip there can't change both the code and its claims.
+pub spec fn to_millinewtons(newtons: Int) -> Int { newtons * 1000 }
+
 // One side of a ratio, such as the 3 in 1:3.
 pub type Parts = Int where it >= 0
 
@@ -28,9 +32,10 @@ pub fn share_of(weight: Force, percent: Percent, parts: Parts, whole: i128) -> I
   require whole > 0 and parts <= whole
   claim result == rounded_share(weight, percent, parts, whole)
 
-  // The share is never below the exact one, and is less than a newton above it.
-  claim result * 100_000 * whole >= weight.units * percent * parts
-  claim (result - 1) * 100_000 * whole < weight.units * percent * parts
+  // The share is never below the exact one, and is less than a newton above it. The 100 turns a
+  // percentage into a fraction.
+  claim to_millinewtons(result) * 100 * whole >= weight.units * percent * parts
+  claim to_millinewtons(result - 1) * 100 * whole < weight.units * percent * parts
 
   // The product of all three can be too large for an i128, but mul_div still works it exactly.
   factored = i128(weight.units) * percent

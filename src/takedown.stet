@@ -1,6 +1,6 @@
 // The load takedown: shares each load among its standards, and adds up what each leg carries.
 import ./layout { Case, Layout, Load, Source }
-import ./shares { Force, Parts, Percent, in_full, rounded_share, share_of }
+import ./shares { Force, Parts, Percent, in_full, rounded_share, share_of, to_millinewtons }
 
 // What one leg takes of one load: `parts` out of `whole` of `percent` of its weight, which is
 // `newtons`.
@@ -69,8 +69,9 @@ pub spec fn is_share_of(share: Share, load: Load, percent: Int, name: Str) -> Bo
     and share.newtons == share_on(load, percent, name)
 }
 
-// Whether there's one share for each load that names the standard, in their order, and no other.
-pub spec fn are_shares_of(shares: [Share], loads: [Load], name: Str) -> Bool {
+// Whether there's one share, at 100%, for each load that names the standard, in their order, and no
+// other.
+pub spec fn are_shares_in_full(shares: [Share], loads: [Load], name: Str) -> Bool {
   bearing = loads.filter(load => load.proportions.has(name))
   shares.size == bearing.size
     and every at, share in shares { is_share_of(share, bearing[at], 100, name) }
@@ -108,12 +109,12 @@ pub fn take_down(layout: Layout) -> Map<Text, Leg> {
 
   // The shares that are kept for the report are those same ones.
   claim if succeeds {
-    every name, leg in result { are_shares_of(leg.shares, layout.loads, name) }
+    every name, leg in result { are_shares_in_full(leg.shares, layout.loads, name) }
   }
 
   // No weight goes missing.
   claim if succeeds {
-    carried(result) * 1000 >= layout.loads.sum(load => load.weight.units)
+    to_millinewtons(carried(result)) >= layout.loads.sum(load => load.weight.units)
   }
 
   var legs = unloaded_legs(layout)
@@ -125,8 +126,8 @@ pub fn take_down(layout: Layout) -> Map<Text, Leg> {
       leg.total == layout.loads[..at].sum(done => share_on(done, 100, name))
     }
 
-    invariant every name, leg in legs { are_shares_of(leg.shares, layout.loads[..at], name) }
-    invariant carried(legs) * 1000 >= layout.loads[..at].sum(done => done.weight.units)
+    invariant every name, leg in legs { are_shares_in_full(leg.shares, layout.loads[..at], name) }
+    invariant to_millinewtons(carried(legs)) >= layout.loads[..at].sum(done => done.weight.units)
 
     share_out(load, edit legs)
   }
@@ -179,7 +180,7 @@ fn share_out(load: Load, edit legs: Map<Text, Leg>) {
   }
 
   claim if succeeds {
-    (carried(legs) - carried(old legs)) * 1000 >= load.weight.units
+    to_millinewtons(carried(legs) - carried(old legs)) >= load.weight.units
   }
 
   whole = sum_of_parts(load.proportions)
@@ -206,7 +207,7 @@ fn share_out(load: Load, edit legs: Map<Text, Leg>) {
 
     invariant parts_done + _rest.entry_list().sum(entry => entry.value) == whole
     invariant carried(legs) == carried(old legs) + newtons_done
-    invariant newtons_done * 1000 * whole >= load.weight.units * parts_done
+    invariant to_millinewtons(newtons_done) * whole >= load.weight.units * parts_done
 
     edit leg = legs.get(name) else fail Gap.unknown_standard(load.line, name)
     newtons = share_of(load.weight, in_full, parts, whole)
@@ -286,13 +287,13 @@ pub fn Leg.in_case(self, case: Case) -> Leg {
 }
 
 pub fn Leg.can_carry(self, newtons: i128) -> Bool {
-  claim result == (newtons * 1000 <= @limit.units)
+  claim result == (to_millinewtons(newtons) <= @limit.units)
 
   newtons <= @limit.to_int(:floor)
 }
 
 pub fn Leg.passes(self) -> Bool {
-  claim result == (@total * 1000 <= @limit.units)
+  claim result == (to_millinewtons(@total) <= @limit.units)
 
   @can_carry(@total)
 }
@@ -300,15 +301,15 @@ pub fn Leg.passes(self) -> Bool {
 // Returns how far the total is above the limit, rounded up to a whole newton.
 pub fn Leg.excess(self) -> i128 {
   // Taking this much off the leg is enough to bring it within its limit, and a newton less isn't.
-  claim (@total - result) * 1000 <= @limit.units
-  claim (@total - (result - 1)) * 1000 > @limit.units
+  claim to_millinewtons(@total - result) <= @limit.units
+  claim to_millinewtons(@total - (result - 1)) > @limit.units
 
   @total - @limit.to_int(:floor)
 }
 
 // Whether every leg's rounded total is within its limit.
 pub spec fn all_within_limits(legs: Map<Text, Leg>) -> Bool {
-  every _, leg in legs { leg.total * 1000 <= leg.limit.units }
+  every _, leg in legs { to_millinewtons(leg.total) <= leg.limit.units }
 }
 
 // Returns the names of the legs that don't pass. The scaffold passes only if there are none.

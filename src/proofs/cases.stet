@@ -1,7 +1,7 @@
 // The lemmas behind the claims of `check`, and the terms that only its helpers' claims use.
 part of cases
 
-spec fn are_in_full(shares: [Share]) -> Bool {
+spec fn are_unfactored(shares: [Share]) -> Bool {
   every share in shares {
     share.newtons == rounded_share(share.weight, 100, share.parts, share.whole)
   }
@@ -11,7 +11,8 @@ spec fn are_in_full(shares: [Share]) -> Bool {
 // load in full, as `take_down` gives them.
 spec fn are_legs_in_full(legs: Map<Text, Leg>, layout: Layout) -> Bool {
   legs.keys() == layout.standards.keys() and every name, leg in legs {
-    layout.standards.get(name)?.limit == leg.limit and are_shares_of(leg.shares, layout.loads, name)
+    layout.standards.get(name)?.limit == leg.limit
+      and are_shares_in_full(leg.shares, layout.loads, name)
   }
 }
 
@@ -28,7 +29,7 @@ spec fn are_worst_legs(legs: Map<Text, Leg>, layout: Layout) -> Bool {
 
 // The code works from a leg's shares, and the claims from the loads. They give the same totals.
 proof fn totals_agree(case: Case, shares: [Share], loads: [Load], name: Str) {
-  require are_shares_of(shares, loads, name)
+  require are_shares_in_full(shares, loads, name)
   claim shares.sum(share => newtons_in(case, share)) == total_in(case, loads, name)
   decreases loads.size
 
@@ -39,8 +40,8 @@ proof fn totals_agree(case: Case, shares: [Share], loads: [Load], name: Str) {
 
 // They give the same shares too.
 proof fn shares_agree(case: Case, shares: [Share], full: [Share], loads: [Load], name: Str) {
-  require are_shares_of(full, loads, name) and are_factored(shares, full, case)
-  claim are_shares_in(case, shares, loads, name)
+  require are_shares_in_full(full, loads, name) and are_factored(shares, full, case)
+  claim are_shares_in_case(case, shares, loads, name)
   decreases loads.size
 
   last = loads.last() else return
@@ -61,8 +62,8 @@ proof fn nothing_goes_missing(layout: Layout, worst_legs: Map<Text, Leg>) {
   require are_worst_legs(worst_legs, layout)
 
   claim every case in layout.cases {
-    carried_in(case, layout.loads, layout.standards.keys()) * 100_000
-      >= weight_in(case, layout.loads)
+    to_millinewtons(carried_in(case, layout.loads, layout.standards.keys()))
+      >= millinewtons_counted(case, layout.loads)
   } by {
     no_weight_is_lost(case, layout)
   }
@@ -107,8 +108,8 @@ proof fn worst_legs_cover(case: Case, loads: [Load], legs: Map<Text, Leg>) {
 // Adding up by standards comes to the same as adding up by loads, and each load is covered.
 proof fn no_weight_is_lost(case: Case, layout: Layout) {
   require is_complete(layout)
-  claim carried_in(case, layout.loads, layout.standards.keys()) * 100_000
-    >= weight_in(case, layout.loads)
+  claim to_millinewtons(carried_in(case, layout.loads, layout.standards.keys()))
+    >= millinewtons_counted(case, layout.loads)
 
   names = layout.standards.keys()
   sum_by_rows_or_columns(
@@ -119,7 +120,7 @@ proof fn no_weight_is_lost(case: Case, layout: Layout) {
     load => spread(load, percent_in(case, load.group), names),
   )
   prove every load in layout.loads {
-    spread(load, percent_in(case, load.group), names) * 100_000
+    to_millinewtons(spread(load, percent_in(case, load.group), names)) * 100
       >= load.weight.units * percent_in(case, load.group)
   } by {
     load_is_covered(load, percent_in(case, load.group), layout)
@@ -137,7 +138,8 @@ spec fn parts_among(proportions: Map<Text, Parts>, names: [Text]) -> Int {
 
 proof fn load_is_covered(load: Load, percent: Int, layout: Layout) {
   require is_supported(load, layout) and percent >= 0
-  claim spread(load, percent, layout.standards.keys()) * 100_000 >= load.weight.units * percent
+  claim to_millinewtons(spread(load, percent, layout.standards.keys())) * 100
+    >= load.weight.units * percent
 
   shares_cover_parts(load, percent, layout.standards.keys())
   all_parts_are_given(load.proportions, layout.standards.keys())
@@ -145,7 +147,7 @@ proof fn load_is_covered(load: Load, percent: Int, layout: Layout) {
 
 proof fn shares_cover_parts(load: Load, percent: Int, names: [Text]) {
   require load.proportions.values().sum() > 0
-  claim spread(load, percent, names) * 100_000 * load.proportions.values().sum()
+  claim to_millinewtons(spread(load, percent, names)) * 100 * load.proportions.values().sum()
     >= load.weight.units * percent * parts_among(load.proportions, names)
 
   if names.size > 0 { shares_cover_parts(load, percent, names[..names.size - 1]) }
