@@ -1,8 +1,8 @@
 // Reads a layout file, in which each line gives one standard, one load or one case.
 import ./grammar
 import ./layout { Case, Layout, Load, Source, Standard }
+import ./names { Kind, Names }
 import ./shares { Force, Newtons, Parts, Percent }
-import ./spelling
 
 pub table Keyword | example: Str {
   standard        | "standard A1 limit 12kN"
@@ -11,9 +11,6 @@ pub table Keyword | example: Str {
   tie             | "tie level 2 load 400N on A1:1"
   case            | "case top lift2:100% lift1:50%"
 }
-
-// The things that have names. Two of different kinds may share one.
-pub type Kind = standard | bay | case | group
 
 pub type Mistake =
   | control_character
@@ -43,14 +40,7 @@ type Draft {
   loads: List<Load> = [],
   cases: List<Case> = [],
   proportions_by_bay: Map<Text, Map<Text, Parts>> = Map(),
-
-  // The `spelling.key` of each name so far, for finding one that's given twice.
-  standard_keys: Set<Text> = Set(),
-  bay_keys: Set<Text> = Set(),
-  case_keys: Set<Text> = Set(),
-
-  // Many loads may name a group, but they all have to spell it as the first one did.
-  groups_by_key: Map<Text, Text> = Map(),
+  names: Names = Names.new(),
 }
   // The table of bays has just what their own lines said.
   claim every name, proportions in @proportions_by_bay {
@@ -58,14 +48,16 @@ type Draft {
       bay.source == :bay(name) and identical(bay.proportions, proportions)
     }
   }
+
+  // Every name is on record, so one that looks the same can be refused.
+  claim every name, _ in @standards { @names.has(:standard, name) }
   claim every load in @loads {
-    if load.source is :bay(name) { @bay_keys.has(spelling.key(name)) }
+    if load.source is :bay(name) { @names.has(:bay, name) }
   }
+  claim every case in @cases { @names.has(:case, case.name) }
   claim every load in @loads {
-    if load.group is some(name) { @groups_by_key.get(spelling.key(name)) == name }
+    if load.group is some(name) { @names.has(:group, name) }
   }
-  claim every name, _ in @standards { @standard_keys.has(spelling.key(name)) }
-  claim every case in @cases { @case_keys.has(spelling.key(case.name)) }
   claim grammar.are_cases_distinct(@cases)
   claim grammar.are_standards_distinct(@standards)
   claim grammar.are_bays_distinct(@loads)
@@ -261,14 +253,13 @@ fn Draft.read_standard(edit self, line: Int, words: [Str]) {
   }
 
   name = words[0]
-  if name.has(':') { fail Mistake.colon_in_name(:standard, name) }
-  if not @standard_keys.add(spelling.key(name)) { fail Mistake.repeated_name(:standard, name) }
+  @names.add(:standard, name)
   @standards[name] = Standard { line, limit }
 }
 
 fn Draft.read_bay(edit self, line: Int, words: [Str]) {
   [name, "weight", force, ..] = words else fail Mistake.malformed(:bay)
-  if not @bay_keys.add(spelling.key(name)) { fail Mistake.repeated_name(:bay, name) }
+  @names.add(:bay, name)
   weight = parse_force(force)
   proportions = parse_proportions(:bay, words[3..])
   @proportions_by_bay[name] = proportions
@@ -306,16 +297,13 @@ fn Draft.read_tie(edit self, line: Int, words: [Str]) {
 fn Draft.read_group(edit self, keyword: Keyword, words: [Str]) -> (Text?, [Str]) {
   if words.first() != "group" { return (none, words) }
   name = words.get(1) else fail Mistake.malformed(keyword)
-  if name.has(':') { fail Mistake.colon_in_name(:group, name) }
-  earlier = @groups_by_key.get_or_insert(spelling.key(name), name)
-  if earlier != name { fail Mistake.lookalike_group(name, earlier) }
+  @names.add(:group, name)
   (name, words[2..])
 }
 
 fn Draft.read_case(edit self, line: Int, words: [Str]) {
   name = words.first() else fail Mistake.malformed(:case)
-  if name.has(':') { fail Mistake.colon_in_name(:case, name) }
-  if not @case_keys.add(spelling.key(name)) { fail Mistake.repeated_name(:case, name) }
+  @names.add(:case, name)
 
   // This is likely a slip for a group and its percentage, which would then count for nothing.
   if words.size == 1 and name.has('%') { fail Mistake.percent_without_group(name) }

@@ -4,6 +4,9 @@ import unicode
 // Two names have the same key if they differ only in characters that can't be seen, in the kind of
 // dash or apostrophe, in full-width forms, or in how an accent was typed. Case still matters.
 pub fn key(name: Str) -> Text {
+  // Nearly every name is all visible ASCII, which the work below would leave as it is.
+  if name.bytes.all(byte => byte is '!'..='~') { return name }
+
   var visible = ""
   for char in name.chars {
     if not is_hidden(char) { visible.push_char(plain_form(char)) }

@@ -1,7 +1,8 @@
 // Names that look the same, and characters that can't be seen.
 import server/scenarios { CommandResult }
 import ./command { check, one_leg, stopped, with_tool }
-import ./parser { Kind, mistake_in }
+import ./names { Kind }
+import ./parser { mistake_in }
 
 const odd_dashes = "\u{2010}\u{2011}\u{2012}\u{2013}\u{2014}\u{2015}\u{2212}"
 const odd_apostrophes = "\u{2018}\u{2019}\u{2032}"
