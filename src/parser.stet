@@ -152,32 +152,27 @@ pub fn parse(text: Str) -> Layout {
 
 // Its claims are those of `parse`, for one line.
 fn Draft.read_line(edit self, line: Int, content: Str) {
+  // A line adds just the one standard, load or case that it gives, and leaves the others alone.
   claim if succeeds {
-    @standards.values().map(standard => standard.line)
-      == (old @standards).values().map(standard => standard.line)
-        + if grammar.is_standard_line(content) { [line] } else { [] }
-  }
-
-  claim if succeeds {
-    @loads.map(load => load.line)
-      == (old @loads).map(load => load.line)
-        + if grammar.is_load_line(content) { [line] } else { [] }
-  }
-
-  claim if succeeds {
-    every name, standard in @standards {
-      (old @standards).get(name) == standard
-        or (standard.line == line
-          and grammar.gives_standard(grammar.words_of(content), name, standard))
+    if grammar.is_standard_line(content) {
+      @standards.entry_list().last() is some(standard)
+        and identical(@standards.entry_list(), (old @standards).entry_list() + [standard])
+        and standard.value.line == line
+        and grammar.gives_standard(grammar.words_of(content), standard.key, standard.value)
+    } else {
+      identical(@standards, old @standards)
     }
   }
 
   claim if succeeds {
-    identical(@loads, old @loads)
-      or (@loads.last() is some(load)
+    if grammar.is_load_line(content) {
+      @loads.last() is some(load)
         and identical(@loads, old @loads + [load])
         and load.line == line
-        and grammar.gives_load(grammar.words_of(content), load))
+        and grammar.gives_load(grammar.words_of(content), load)
+    } else {
+      identical(@loads, old @loads)
+    }
   }
 
   claim if succeeds {
@@ -191,22 +186,26 @@ fn Draft.read_line(edit self, line: Int, content: Str) {
     }
   }
 
+  // A new deck is shared within a bay from an earlier line.
   claim if succeeds
-      and @loads.size > (old @loads).size
+      and grammar.is_load_line(content)
       and @loads.last() is some(deck)
       and deck.source is :deck(bay, _) {
     (old @proportions_by_bay).get(bay) is some(of_bay)
       and grammar.is_shared_within(grammar.words_of(content), deck, of_bay)
   }
 
+  // The loads gain just the weight that's written on the line.
   claim if succeeds {
     @loads.sum(load => load.weight.units)
       == (old @loads).sum(load => load.weight.units) + grammar.millinewtons_on_line(content)
   }
 
-  claim if succeeds {
-    grammar.is_plain(content) and grammar.has_no_stray_hash(content)
-  }
+  // No unusual line break hides a load in a comment.
+  claim if succeeds { grammar.is_plain(content) }
+
+  // No word is cut short at a #.
+  claim if succeeds { grammar.has_no_stray_hash(content) }
 
   refuse_control_characters(content)
   words = words_before_comment(content)
@@ -254,6 +253,7 @@ fn Draft.read_standard(edit self, line: Int, words: [Str]) {
 
   name = words[0]
   @names.add(:standard, name)
+  prove not @standards.has(name)
   @standards[name] = Standard { line, limit }
 }
 
