@@ -1,33 +1,75 @@
 # legload
 
-Totals the load on every leg of a scaffold in whole newtons, shows where it came from, and flags the
-legs that are over their limits. Every share is rounded up. Wind and buckling are left out.
+legload is a command that tells a scaffold's designer how much each leg carries, and whether any leg
+is overloaded. You describe the scaffold in a text file, called a layout. It totals each leg's load in
+whole newtons, and shows where that load came from. It leaves out wind and buckling.
+
+- A **standard** is an upright leg of the scaffold. Its **limit** is the load that it's allowed to carry.
+- A **bay** is the rectangle between neighboring standards, and has a weight of its own.
+- A **deck** is a working platform in a bay, at some level.
+- A **tie** fastens the scaffold to the building, and may put a downward load on it.
+- A **lift** is one level of the scaffold, like a story of a building.
+
+You say in what proportions each load is divided among the standards under it. Each standard's
+**share** is rounded up, so no leg's load is ever understated.
+
+## Checking a scaffold
+
+This layout is in examples/one_bay.layout:
+
+    # One bay on four standards. The A standards are by the wall.
+    standard A1 limit 2kN
+    standard B1 limit 2kN
+    standard A2 limit 2kN
+    standard B2 limit 2kN
+
+    bay west weight 1800N on A1:1 B1:1 A2:1 B2:1       # shared equally
+    deck west level 1 load 4kN on A1:2 B1:1 A2:2 B2:1  # bricks, stacked by the wall
+    tie level 2 load 400N on A2:1
+
+Build the program and run it, from the project's top folder:
 
     stet build -o tmp/legload
-    tmp/legload examples/two_bays.layout    # or - to read standard input
+    tmp/legload examples/one_bay.layout
 
-It lists each standard's shares from the top down, then the totals and the verdict:
+It lists each standard's shares from the top down, and then gives the totals and the verdict:
+
+    Standard A1
+    From                       Line  Load (N)  Part  Share (N)  Running total (N)
+    bay west, own weight          7      1800   1/4        450                450
+    level 1, deck in bay west     8      4000   2/6       1334               1784
+
+    Standard B1
+    From                       Line  Load (N)  Part  Share (N)  Running total (N)
+    bay west, own weight          7      1800   1/4        450                450
+    level 1, deck in bay west     8      4000   1/6        667               1117
 
     Standard A2
     From                       Line  Load (N)  Part  Share (N)  Running total (N)
-    bay west, own weight          9      1801   1/4        451                451
-    bay east, own weight         10      1801   1/4        451                902
-    level 2, deck in bay east    14      5000   2/6       1667               2569
-    level 2, tie                 16       150   1/1        150               2719
-    level 1, deck in bay west    12      3000   1/4        750               3469
-    level 1, deck in bay east    13      3000   1/4        750               4219
+    bay west, own weight          7      1800   1/4        450                450
+    level 2, tie                  9       400   1/1        400                850
+    level 1, deck in bay west     8      4000   2/6       1334               2184
 
-    ...
+    Standard B2
+    From                       Line  Load (N)  Part  Share (N)  Running total (N)
+    bay west, own weight          7      1800   1/4        450                450
+    level 1, deck in bay west     8      4000   1/6        667               1117
 
     Standard  Total (N)  Limit (N)  Result
-    A1             1201       4000  passes
-    B1             1201       4000  passes
-    A2             4219       4000  OVERLOADED by 219 N
-    B2             3236       4000  passes
-    A3             2868       4000  passes
-    B3             2035       4000  passes
+    A1             1784       2000  passes
+    B1             1117       2000  passes
+    A2             2184       2000  OVERLOADED by 184 N
+    B2             1117       2000  passes
 
     FAIL: 1 leg is overloaded: A2
+
+A2 takes two of the deck's six parts, which is 1333.3 N and counts as 1334 N. With its quarter of the
+bay and all of the tie, that puts it over its limit.
+
+In examples/two_bays.layout, the middle legs take load from two bays. To read a layout from standard
+input, write `-` in place of the file's name.
+
+## Exit codes
 
 | Exit code | Meaning |
 |-|-|
@@ -42,8 +84,9 @@ No code above 2 says anything about the verdict.
 
 ## The layout file
 
-Each line gives one standard, one load or one case. A `#` begins a comment at the start of a line, or
-after a space or a tab. Outside a comment, any other `#` stops the check, as in `top#2` or `4kN# tube`.
+Each line gives one standard, one load or one [case](#a-moving-working-load). A `#` begins a comment at
+the start of a line, or after a space or a tab. Outside a comment, any other `#` stops the check, as in
+`top#2` or `4kN# tube`.
 
     standard A1 limit 12kN                  # a leg, and its allowable load
     standard B1 limit 12kN
@@ -57,6 +100,12 @@ after a space or a tab. Outside a comment, any other `#` stops the check, as in 
 - Proportions are a ratio of whole numbers: `A1:2 B1:1` puts two thirds on A1 and one third on B1.
 - A name is one word, and case matters. A bay has to come before its decks.
 - A level is a whole number, and counts upward. Several decks or ties on one level all count.
+
+The check stops, with a message and no totals, if:
+
+- a line can't be understood, or a standard or a bay is given twice;
+- the layout has no standards, or a standard has no limit;
+- a load has no standard under it, or names one that isn't in the layout.
 
 ## Names that look the same
 
@@ -76,8 +125,9 @@ Messages write invisible characters and those unusual spaces, dashes and apostro
 
 ## A moving working load
 
-Put the loads that come and go in groups, and write a case for each arrangement of them, as
-examples/moving_load.layout does:
+Workers and materials move from lift to lift, so not every load is there at once. A **group** is a set of
+loads that come and go together, and a **case** is one arrangement, which says how much of each group
+counts. The scaffold passes only if every leg does in every case. This is examples/moving_load.layout:
 
     # One bay of three lifts. One lift is fully loaded at a time, and the one below it is half loaded.
     standard A1 limit 3800N
@@ -94,6 +144,8 @@ examples/moving_load.layout does:
     case idle
 
 Each leg is reported in its own worst case, which is the first of those that give it its highest total:
+
+    tmp/legload examples/moving_load.layout
 
     Standard A1, case middle
     From                                    Line  Load (N)  Factor  Part  Share (N)  Running total (N)
@@ -170,8 +222,8 @@ To design the sole boards or check the slab, ask what every leg carries in one a
 - Nothing marks the end of a layout, so one that's cut short can pass without its lost loads or cases.
 - Other slips in a case, such as `case lift1+lift2` or `case handover #1 lift1:125%`, can't be told from
   an idle case, and may pass. Check that each row that says `(counts no group)` was meant to be idle.
-- A case that lists some group gets no such mark, even if it was meant to list more. So
-  `case lift1=125% lift2:100%` is a case named `lift1=125%` that counts only lift2.
+- A case that lists some group gets no such mark, even if it was meant to list more, and may have `%`
+  anywhere in its name. So `case lift1=125% lift2:100%` is a case named `lift1=125%` that counts only lift2.
 - A point is always a decimal point, so `5.000N` is 5 N.
 - Names may use any alphabet. A Latin `A2` and a Cyrillic `А2` are two standards, so a leg that's
   given both ways has its load split, and may pass. The same goes for a group, and for any other
@@ -179,67 +231,36 @@ To design the sole boards or check the slab, ask what every leg carries in one a
 
 ## What's proved, and what's only tested
 
-These are proved for every file that's read without a complaint:
-- Each line that isn't blank or a comment becomes exactly one standard, load or case, and there are no others.
-- That line is in one of the forms above, and its names, level, force (in N or kN), group, proportions
-  and percentages are taken as written. So a line in any other form stops the check, and so does a
-  control character other than a tab.
-- No word is cut short at a `#`. A line is read in whole words, up to the first that begins with `#`,
-  and none of those has a `#` in it.
-- A case with `%` in its name lists at least one group.
-- A deck without proportions takes its bay's, and one with its own names only its bay's standards.
-- No standard, bay or case is given twice, even under two names that look the same, and no two groups'
-  names differ but look the same. Deciding which names look the same is only tested.
+Stet's compiler proves these for every layout:
 
-These are proved for every layout. Without cases, every load counts, at 100%. A leg's total is the one
-in its worst case, which is the one that's reported without `--case`.
-- The check stops if any of these is so, and otherwise gives totals:
-  - The layout has no standards, or a standard has no limit.
-  - A load has no standard under it, or names one that isn't in the layout.
-  - A case lists a group that no load has, or no case counts some group at 100% or more.
-  - `--case` names a case that isn't in the layout.
-- No case puts more on a leg than its total, and its worst case is the first that puts that much.
-- Each share is the exact one rounded up: never below it, and less than a newton above.
-- A leg's total is the sum of one share from each load that names it and counts in its worst case.
-  Each share keeps its load's line, source, group, weight, percentage and parts.
-- The cases can't hide a load: a leg's total is at least its share of any one load at 100%.
-- In each case, the legs together carry at least all the weight that it counts. Without cases, that's
-  all the weight that's written in the file.
-- The legs that a case overloads are exactly those over their limits in it, in the standards' order.
-  If every leg passes, no case overloads any.
-- A leg passes exactly when its rounded total is within its own limit. "OVERLOADED by" is the fewest
-  whole newtons that would have to come off for it to pass.
-- With `--case`, each leg's figure is the sum of one share from each load that names it and counts in
-  the chosen case.
-- A leg's figures in a case are the same whether that case was chosen or is its worst.
-- If the scaffold passes, every leg passes in the chosen case.
-
-These are proved of the end of the report and the exit code:
-- With or without `--case`, the report ends with PASS if every leg passes in its worst case, and otherwise
-  with FAIL. The exit code is then 0 or 1 to match, or 3 if writing the report failed.
-- With `--case`, if an overloaded leg carries less in the chosen case than in its worst, the report
-  names that worst case and the excess there.
-- A stopped check exits with 2, and prints nothing to standard output.
-
-Above that, the rows are proved as they're worked out, but printing them is only tested:
-- A leg's breakdown has one row for each of its shares, and the running total ends at the leg's total.
-- The summary has one row for each leg, with its case if there are cases, its total, limit and result.
-- The table of cases has one row for each case, which says `passes` exactly when it overloads no leg,
-  and ends with `(counts no group)` if it lists none.
+- **The file is read as it's written.** No line is skipped or cut short, no figure is changed, and no
+  standard, bay or case is given twice.
+- **An incomplete layout gets no totals.** Once its lines are read, the check stops exactly when a
+  standard or a limit is missing, the groups and cases don't fit, or `--case` names no case. It then
+  exits with 2, and prints nothing to standard output.
+- **No leg is understated.** Each share is the exact one rounded up, and a leg's total in a case is its
+  share of every load that counts there. Together the legs carry at least all that weight.
+- **The worst case is the worst.** No case puts more on a leg, and cases can't hide a load from it.
+  A leg's figures in that case are the same if `--case` chooses it.
+- **The verdict is right.** A leg passes exactly when its total is within its limit, and "OVERLOADED by"
+  is the excess, rounded up to a whole newton. The report ends with PASS exactly when every leg passes in
+  every case, and the exit code matches unless the report couldn't be written.
+- **`--case` hides no overload.** If an overloaded leg carries more in its worst case than in the chosen
+  one, the report names that case and the excess.
 
 These are only tested:
-- That a sound file is accepted, and which problem and line a stopped check names.
-- That every row is printed, under the right heading, and that the figures are the chosen case's with
-  `--case` and each leg's worst without it.
-- How the report writes a load's source, group and weight and a leg's limit, the order of a breakdown's
-  rows, and which legs it names after FAIL and `overloads`.
-- That the lines on legs' worst cases are in their place and order, and that there are no others.
-- Reading the command line, and opening the file that it names.
-- Exit code 141, and 101 when `--help` can't be written. Nothing tests 102, or 101 for a bug.
 
-The tests use examples, a simple model that gives every row of the report on generated scaffolds, with
-cases, without them and with one chosen, the same scaffolds with a flaw put in, damaged files, and a
-scaffold of 10,000 bays, with 10,020 cases and with none.
+- A well-formed file can be read, and a stopped check names the right problem and line.
+- The names that count as looking the same are the ones listed above.
+- The report prints every row, for the right case, in order and under the right headings. It writes
+  labels, loads and limits correctly, and lists the right legs as overloaded. The shares, totals and
+  results in the rows are proved before they're printed.
+- The command line is read correctly, and the file that it names is opened.
+- The exit code is 141 if the reader goes away, and 101 if `--help` can't be written. Nothing tests 102,
+  or 101 for a bug.
+
+The tests use this page's examples and others, generated scaffolds that are compared with a simple
+model, damaged files, and a scaffold of 10,000 bays with 10,020 cases.
 
 The proofs rely on Stet's library for what a line, a word, a number and a control character are. They
 cover runs that don't crash. Overflow is checked at run time, in sums that are wide enough for any file

@@ -1,11 +1,30 @@
 // The command line and the exit codes. The reports are tested in report.tests, layouts that stop
 // the check in messages.tests, and names that look the same in spelling.tests.
 import server/scenarios { CommandResult, run_command, start_command, write_file }
-import ./command { check, moving_load, one_leg, site, stopped, two_bays, with_tool }
+import ./command { check, check_case, moving_load, one_leg, site, stopped, two_bays, with_tool }
 
 // The README's examples.
 
-test "the README's example" with scenarios {
+const readme: Str = embed "../README.md"
+const one_bay: Str = embed "../examples/one_bay.layout"
+
+// Whether the README has all of this text, as an indented block.
+fn is_in_readme(text: Str) -> Bool {
+  lines: List<Text> = text.lines().map(line => if line.is_empty() { "" } else { "    {line}" })
+  readme.contains("\n\n{lines.join("\n")}\n\n")
+}
+
+test "the README shows its layouts as they are, and their reports as they're printed"
+    with scenarios {
+  expect is_in_readme(one_bay) and is_in_readme(moving_load)
+  with_tool(() => {
+    expect is_in_readme(check(one_bay).stdout)
+    expect is_in_readme(check(moving_load).stdout)
+    expect is_in_readme(check_case("idle", moving_load).stdout)
+  })
+}
+
+test "the README's two bays" with scenarios {
   with_tool(() => {
     write_file("example", two_bays)
     report = run_command("example").stdout
