@@ -70,8 +70,6 @@ proof fn nothing_goes_missing(layout: Layout, worst_legs: Map<Text, Leg>) {
 
   claim every case in layout.cases {
     carried(worst_legs) >= carried_in(case, layout.loads, layout.standards.keys())
-  } by {
-    worst_legs_cover(case, layout.loads, worst_legs)
   }
 
   claim every name, leg in worst_legs {
@@ -98,11 +96,6 @@ proof fn no_load_is_hidden(layout: Layout, name: Str, total: Int) {
 
 proof fn more_is_no_lighter(load: Load, percent: Int, name: Str) {
   claim if percent >= 100 { share_on(load, percent, name) >= share_on(load, 100, name) }
-}
-
-proof fn worst_legs_cover(case: Case, loads: [Load], legs: Map<Text, Leg>) {
-  require every name, leg in legs { total_in(case, loads, name) <= leg.total }
-  claim carried(legs) >= carried_in(case, loads, legs.keys())
 }
 
 // Adding up by standards comes to the same as adding up by loads, and each load is covered.
