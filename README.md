@@ -233,11 +233,11 @@ To design the sole boards or check the slab, ask what every leg carries in one a
 
 Stet's compiler proves these for every layout:
 
-- **The file is read as it's written.** No line is skipped or cut short, no figure is changed, and no
-  standard, bay or case is given twice.
+- **A file that's accepted is read as it's written.** No line is skipped or cut short, no figure is
+  changed, and no standard, bay or case is given twice.
 - **An incomplete layout gets no totals.** Once its lines are read, the check stops exactly when a
-  standard or a limit is missing, the groups and cases don't fit, or `--case` names no case. It then
-  exits with 2, and prints nothing to standard output.
+  standard or a limit is missing, a load has no standard under it, the groups and cases don't fit, or
+  `--case` names no case. It then exits with 2, and prints nothing to standard output.
 - **No leg is understated.** Each share is the exact one rounded up, and a leg's total in a case is its
   share of every load that counts there. Together the legs carry at least all that weight.
 - **The worst case is the worst.** No case puts more on a leg, and cases can't hide a load from it.
